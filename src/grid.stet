@@ -1,0 +1,23 @@
+// Squares and directions. x grows to the east, and y to the south.
+
+pub data Point { x: Int, y: Int }
+
+pub fn Point.plus(self, other: Point) -> Point { Point { x: @x + other.x, y: @y + other.y } }
+pub fn Point.minus(self, other: Point) -> Point { Point { x: @x - other.x, y: @y - other.y } }
+
+// What a square is. A creature stands on a floor.
+pub type Kind = empty | wall | floor | door
+
+// The eight squares around one, in reading order.
+pub type Neighbors = [Kind; 8]
+
+pub const neighbor_offsets: [Point; 8] = [
+  Point { x: -1, y: -1 },
+  Point { x: 0, y: -1 },
+  Point { x: 1, y: -1 },
+  Point { x: -1, y: 0 },
+  Point { x: 1, y: 0 },
+  Point { x: -1, y: 1 },
+  Point { x: 0, y: 1 },
+  Point { x: 1, y: 1 },
+]

@@ -1,0 +1,101 @@
+// Chooses a wall's tile from its neighbors.
+import ./grid { Kind, Neighbors }
+
+// What a pattern asks of one neighbor. It scores a point for each kind of square that it rules out.
+pub table Condition | symbol: Char | points: u8 {
+  wall              | '#'          | 3
+  floor             | '.'          | 3
+  door              | '+'          | 3
+  empty             | '_'          | 3
+  wall_or_door      | '='          | 2
+  floor_or_empty    | '-'          | 2
+  not_wall          | '!'          | 1
+  anything          | '?'          | 0
+}
+
+table allows(condition: Condition, kind: Kind) -> Bool {
+  :wall           | :wall                     => true
+  :floor          | :floor                    => true
+  :door           | :door                     => true
+  :empty          | :empty                    => true
+  :wall_or_door   | :wall or :door            => true
+  :floor_or_empty | :floor or :empty          => true
+  :not_wall       | :floor or :door or :empty => true
+  :anything       | _                         => true
+  _               | _                         => false
+}
+
+pub data Pattern {
+  tile: Text,
+  glyph: Char,                 // how the preview shows the tile
+  conditions: [Condition; 8],  // in the order of Neighbors
+}
+
+pub fn Pattern.matches(self, neighbors: Neighbors) -> Bool {
+  claim result == every i in 0..8 { allows(@conditions[i], neighbors[i]) }
+
+  for i, condition in @conditions {
+    if not allows(condition, neighbors[i]) { return false }
+  }
+
+  true
+}
+
+pub fn Pattern.specificity(self) -> Int { @conditions.sum(condition => Int(condition.points)) }
+
+// Whether the pattern at `chosen` matches, and beats all the others that do. The first wins a tie.
+pub spec fn is_best(patterns: [Pattern], neighbors: Neighbors, chosen: Int) -> Bool {
+  0 <= chosen < patterns.size
+    and patterns[chosen].matches(neighbors)
+    and every i, other in patterns {
+      if other.matches(neighbors) {
+        other.specificity() < patterns[chosen].specificity()
+          or (other.specificity() == patterns[chosen].specificity() and chosen <= i)
+      }
+    }
+}
+
+// Returns the position of the most specific pattern that matches.
+pub fn choose(patterns: [Pattern], neighbors: Neighbors) -> Size? {
+  claim (result is none) == every pattern in patterns { not pattern.matches(neighbors) }
+  claim if result is some(chosen) { is_best(patterns, neighbors, chosen) }
+
+  var best: Size? = none
+  for i, pattern in patterns {
+    invariant (best is none) == every j in 0..i { not patterns[j].matches(neighbors) }
+    invariant if best is some(chosen) { is_best(patterns[..i], neighbors, chosen) }
+
+    if not pattern.matches(neighbors) { continue }
+    if best is some(chosen) and patterns[chosen].specificity() >= pattern.specificity() { continue }
+    best = i
+  }
+
+  best
+}
+
+spec fn is_within(narrow: Condition, wide: Condition) -> Bool {
+  every kind in Kind.all {
+    if allows(narrow, kind) { allows(wide, kind) }
+  }
+}
+
+// A pattern that's written for a special case is never hidden by a more general one, wherever the
+// two stand in the list.
+pub proof fn special_case_wins(
+  patterns: [Pattern],
+  neighbors: Neighbors,
+  special: Size,
+  general: Size,
+) {
+  require special < patterns.size, general < patterns.size
+  require patterns[special].matches(neighbors)
+  require every i in 0..8 {
+    is_within(patterns[special].conditions[i], patterns[general].conditions[i])
+  }
+
+  require any i in 0..8 {
+    patterns[special].conditions[i] != patterns[general].conditions[i]
+  }
+
+  claim not is_best(patterns, neighbors, general)
+}
