@@ -1,0 +1,117 @@
+// Splits a level file into sections. What they mean is left to src/level.stet.
+import unicode
+
+// A place in a file. Lines and columns count from 1.
+pub data Source { file: Text, line: Int, column: Int }
+
+pub fn Source.text(self) -> Text { "{@file}:{@line}:{@column}" }
+
+// Why a level can't be compiled, and where to look.
+pub data Refusal { source: Source?, message: Text }
+
+pub fn Refusal.text(self) -> Text {
+  if @source is some(source) { "{source.text()}: {@message}" } else { @message }
+}
+
+pub fn Source.refusal(self, message: Str) -> Refusal { Refusal { source: self, message } }
+
+pub type Heading = legend | room(name: Text) | tile(name: Text, glyph: Char)
+pub type Meaning = wall | floor | door(name: Text) | creature(name: Text)
+
+// A line of a legend.
+pub data Entry { source: Source, glyph: Char, meaning: Meaning }
+
+// A line of a drawing. Its source is that of the first character after the bar.
+pub data Row { source: Source, glyphs: List<Char> }
+
+pub fn Row.source_of(self, x: Int) -> Source { Source { ..@source, column: @source.column + x } }
+
+pub data Section {
+  source: Source,
+  heading: Heading,
+  entries: List<Entry> = [],
+  rows: List<Row> = [],
+}
+
+type Line = heading(Heading) | entry(Char, Meaning) | row(List<Char>)
+
+pub fn parse(file: Str, text: Str) -> List<Section> {
+  var sections = List<Section>()
+  for index, whole_line in text.trim_prefix("\u{feff}").lines() {
+    line = whole_line.trim()
+    if line.is_empty() or line.starts_with("//") { continue }
+    indent = whole_line.size - whole_line.trim_start().size
+    source = Source { file, line: index + 1, column: indent + 1 }
+    match parse_line(line, source) {
+      :heading(heading) => sections.push(Section { source, heading })
+      :entry(glyph, meaning) => {
+        edit section = sections.last() else fail source.refusal(misplaced_entry)
+        section.add_entry(Entry { source, glyph, meaning })
+      }
+      :row(glyphs) => {
+        row = Row { source: Source { ..source, column: source.column + 1 }, glyphs }
+        edit section = sections.last() else fail row.source.refusal(misplaced_row)
+        section.add_row(row)
+      }
+    }
+  }
+
+  sections
+}
+
+const misplaced_entry = "a legend entry belongs under `legend` or `room NAME`"
+const misplaced_row = "a drawing belongs under `room NAME` or `tile NAME`"
+
+fn Section.add_entry(edit self, take entry: Entry) {
+  if @heading is :tile(_, _) { fail entry.source.refusal(misplaced_entry) }
+  @entries.push(entry)
+}
+
+fn Section.add_row(edit self, take row: Row) {
+  if @heading is :legend { fail row.source.refusal(misplaced_row) }
+
+  // Otherwise a forgotten heading would quietly join two drawings.
+  if @rows.last() is some(above) and above.source.line != row.source.line - 1 {
+    fail row.source.refusal("a second drawing needs its own heading. For an empty row, write `|`")
+  }
+
+  @rows.push(row)
+}
+
+fn parse_line(line: Str, source: Source) -> Line {
+  if line.strip_prefix("|") is some(drawn) { return :row(drawn.char_list()) }
+  words = line.words().list()
+  match words {
+    ["legend"] => :heading(:legend)
+    ["room", name] => :heading(:room(name))
+    ["tile", name] => :heading(:tile(name, '#'))
+    ["tile", name, glyph] => :heading(:tile(name, parse_glyph(glyph, source)))
+    ["wall", glyph] => :entry(parse_glyph(glyph, source), :wall)
+    ["floor", glyph] => :entry(parse_glyph(glyph, source), :floor)
+    ["door", glyph, name] => :entry(parse_glyph(glyph, source), :door(name))
+    ["creature", glyph, name] => :entry(parse_glyph(glyph, source), :creature(name))
+    else => fail source.refusal("expected {expected_form(words[0])}")
+  }
+}
+
+table expected_form(first_word: Str) -> Str {
+  "legend"   => "`legend` on a line by itself"
+  "room"     => "`room NAME`"
+  "tile"     => "`tile NAME` or `tile NAME CHARACTER`"
+  "wall"     => "`wall CHARACTER`"
+  "floor"    => "`floor CHARACTER`"
+  "door"     => "`door CHARACTER NAME`"
+  "creature" => "`creature CHARACTER NAME`"
+  else       => "legend, room, tile, wall, floor, door, creature, or a row that begins with `|`"
+}
+
+// A character of another width would make a drawing compile to something other than it looks.
+fn parse_glyph(word: Str, source: Source) -> Char {
+  if word.char_list() is [glyph]
+      and unicode.char_width(glyph) == 1
+      and unicode.is_printable(glyph) {
+    return glyph
+  }
+
+  fail source.refusal("`{word}` has to be one visible character that's one column wide")
+}

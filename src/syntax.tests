@@ -1,0 +1,67 @@
+fn at(line: Int, column: Int) -> Source { Source { file: "a", line, column } }
+
+fn refusal_of(text: Str) -> Text {
+  _ = parse("a", text) catch refusal { return refusal.text() }
+  "accepted"
+}
+
+test "sections hold their entries and rows" {
+  text = """
+    // The shared legend.
+    legend
+      wall #
+
+    room hall
+      door A cellar
+      | #A
+      |
+    tile corner ┌
+    """
+  expect parse("a", text) == [
+    Section {
+      source: at(2, 1),
+      heading: :legend,
+      entries: [Entry { source: at(3, 3), glyph: '#', meaning: :wall }],
+    },
+    Section {
+      source: at(5, 1),
+      heading: :room("hall"),
+      entries: [Entry { source: at(6, 3), glyph: 'A', meaning: :door("cellar") }],
+      rows: [
+        Row { source: at(7, 4), glyphs: [' ', '#', 'A'] },
+        Row { source: at(8, 4), glyphs: [] },
+      ],
+    },
+    Section { source: at(9, 1), heading: :tile("corner", '┌') },
+  ]
+}
+
+test "a byte-order mark, CR LF and spaces at the end of a line change nothing" {
+  expect parse("a", "\u{feff}room r \r\n|#.  \r\n") == parse("a", "room r\n|#.\n")
+}
+
+test "a bar or a slash can be drawn" {
+  sections = parse("a", "room r\nwall |\nfloor /\n||//|")
+  expect sections[0].entries.map(entry => entry.glyph) == ['|', '/']
+  expect sections[0].rows[0].glyphs == ['|', '/', '/', '|']
+}
+
+test "a line that can't be read says what was expected" {
+  expect refusal_of("room great hall") == "a:1:1: expected `room NAME`"
+  expect refusal_of("legend\n  door A") == "a:2:3: expected `door CHARACTER NAME`"
+  expect refusal_of("room r\n###").starts_with("a:2:1: expected legend, room, tile,")
+}
+
+test "a line in the wrong section is refused" {
+  expect refusal_of("wall #") == "a:1:1: {misplaced_entry}"
+  expect refusal_of("tile t\nwall #") == "a:2:1: {misplaced_entry}"
+  expect refusal_of("|#") == "a:1:2: {misplaced_row}"
+  expect refusal_of("legend\n|#") == "a:2:2: {misplaced_row}"
+  expect refusal_of("room r\n|#\n\n|#").starts_with("a:4:2: a second drawing needs its own heading")
+}
+
+test "a character has to fill one column" {
+  word = each("##", "🐉", "\u{301}", "\u{1b}", "\u{a0}")
+  expect refusal_of("legend\nwall {word}")
+    == "a:2:1: `{word}` has to be one visible character that's one column wide"
+}
