@@ -21,3 +21,10 @@ pub const neighbor_offsets: [Point; 8] = [
   Point { x: 0, y: 1 },
   Point { x: 1, y: 1 },
 ]
+
+pub table Side | step: Point {
+  north        | Point { x: 0, y: -1 }
+  east         | Point { x: 1, y: 0 }
+  south        | Point { x: 0, y: 1 }
+  west         | Point { x: -1, y: 0 }
+}

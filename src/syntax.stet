@@ -6,6 +6,10 @@ pub data Source { file: Text, line: Int, column: Int }
 
 pub fn Source.text(self) -> Text { "{@file}:{@line}:{@column}" }
 
+pub fn Source.moved_right(self, columns: Int) -> Source {
+  Source { ..self, column: @column + columns }
+}
+
 // Why a level can't be compiled, and where to look.
 pub data Refusal { source: Source?, message: Text }
 
@@ -23,8 +27,6 @@ pub data Entry { source: Source, glyph: Char, meaning: Meaning }
 
 // A line of a drawing. Its source is that of the first character after the bar.
 pub data Row { source: Source, glyphs: List<Char> }
-
-pub fn Row.source_of(self, x: Int) -> Source { Source { ..@source, column: @source.column + x } }
 
 pub data Section {
   source: Source,
@@ -49,7 +51,7 @@ pub fn parse(file: Str, text: Str) -> List<Section> {
         section.add_entry(Entry { source, glyph, meaning })
       }
       :row(glyphs) => {
-        row = Row { source: Source { ..source, column: source.column + 1 }, glyphs }
+        row = Row { source: source.moved_right(1), glyphs }
         edit section = sections.last() else fail row.source.refusal(misplaced_row)
         section.add_row(row)
       }
@@ -106,12 +108,9 @@ table expected_form(first_word: Str) -> Str {
 }
 
 // A character of another width would make a drawing compile to something other than it looks.
-fn parse_glyph(word: Str, source: Source) -> Char {
-  if word.char_list() is [glyph]
-      and unicode.char_width(glyph) == 1
-      and unicode.is_printable(glyph) {
-    return glyph
-  }
+pub fn is_glyph(c: Char) -> Bool { unicode.char_width(c) == 1 and unicode.is_printable(c) }
 
+fn parse_glyph(word: Str, source: Source) -> Char {
+  if word.char_list() is [glyph] and is_glyph(glyph) { return glyph }
   fail source.refusal("`{word}` has to be one visible character that's one column wide")
 }

@@ -1,0 +1,60 @@
+// Reads a room whose heading is on line 1 of the file "a".
+fn room_of(body: Str) -> Room {
+  var shared = Legend.new()
+  shared.add_all(
+    syntax.parse("shared", "legend\nwall #\nfloor .\ndoor A a\ncreature g goblin")[0].entries
+  )
+  read_room("r", syntax.parse("a", "room r\n{body}")[0], shared)
+}
+
+fn refusal_of(body: Str) -> Text {
+  _ = room_of(body) catch refusal { return refusal.text() }
+  "accepted"
+}
+
+test "a creature stands on a floor, and a space is empty" {
+  room = room_of("| #\n|#g.")
+  expect room.squares.size == 4
+  expect room.kind_at(Point { x: 0, y: 0 }) == :empty
+  expect room.kind_at(Point { x: 1, y: 0 }) == :wall
+  expect room.kind_at(Point { x: 1, y: 1 }) == :floor
+  expect room.creatures == [Creature { name: "goblin", at: Point { x: 1, y: 1 } }]
+}
+
+test "neighbors are in reading order, and empty beyond the drawing" {
+  expect room_of("|#.A\n|##\n|g").neighbors(Point { x: 1, y: 1 })
+    == [:wall, :floor, :door, :wall, :empty, :floor, :empty, :empty]
+  expect room_of("|#").neighbors(Point { x: 0, y: 0 }) == [Kind.empty; 8]
+}
+
+test "a room's own legend comes first" {
+  expect room_of("creature g ghost\n|g").creatures[0].name == "ghost"
+}
+
+test "a character has one meaning in a legend" {
+  expect refusal_of("wall x\nwall x\n|x") == "accepted"
+  expect refusal_of("wall x\nfloor x\n|x") == "a:3:1: `x` has another meaning at a:2:1"
+}
+
+test "a door faces away from its floor" {
+  room = room_of("|#A#\n|A.A\n|#A#")
+  expect room.doors.map(door => door.facing) == [:north, :west, :east, :south]
+  expect room.doors[2].source.text() == "a:3:4"
+}
+
+test "a door can open into a notch in its own room" {
+  expect room_of("|###\n|.A #\n|###").doors[0].facing == :east
+}
+
+test "a door has to face exactly one way" {
+  drawing = each("|.A.", "|#A", "|.A#", "| A")
+  expect refusal_of(drawing)
+    == "a:2:3: door a needs floor on one side and nothing on the opposite side"
+  expect refusal_of("|.A\n|..") == "a:2:3: door a could face north or east. Put a wall beside it"
+}
+
+test "a drawing has to have something in it, and only what the legend lists" {
+  expect refusal_of("|\n|  ") == "a:1:1: room r has no drawing"
+  expect refusal_of("|##\n  |#é") == "a:3:5: `é` isn't in the legend"
+  expect refusal_of("|\t#") == "a:2:2: U+0009 isn't in the legend"
+}
