@@ -1,0 +1,72 @@
+// Gathers the rooms and the tile patterns from all of a level's files.
+import ./grid
+import ./patterns { Condition, Pattern }
+import ./rooms { Legend, Room }
+import ./syntax { Refusal, Section, Source }
+
+pub data File { name: Text, text: Text }
+pub data Level { rooms: List<Room>, patterns: List<Pattern> }
+
+// The tiles of the squares that aren't walls.
+pub const plain_tiles: List<Text> = ["empty", "floor", "door"]
+
+pub fn read_level(files: [File]) -> Level {
+  var sections = List<Section>()
+  for file in files { sections.append(syntax.parse(file.name, file.text)) }
+
+  // A legend covers every room, even one that comes before it.
+  var legend = Legend.new()
+  for section in sections {
+    if section.heading is :legend { legend.add_all(section.entries) }
+  }
+
+  var level = Level { rooms: [], patterns: [] }, room_sources = Map<Text, Source>()
+  for section in sections {
+    match section.heading {
+      :legend => {}
+      :tile(name, glyph) => level.patterns.push(read_pattern(name, glyph, section))
+      :room(name) => {
+        if room_sources.get(name) is some(earlier) {
+          fail section.source.refusal("there's already a room {name} at {earlier.text()}")
+        }
+
+        room_sources[name] = section.source
+        level.rooms.push(rooms.read_room(name, section, legend))
+      }
+    }
+  }
+
+  if level.rooms.is_empty() {
+    fail Refusal { source: none, message: "the level has no rooms" }
+  }
+
+  level
+}
+
+fn read_pattern(tile: Str, glyph: Char, section: Section) -> Pattern {
+  rows = section.rows
+  if plain_tiles.has(tile) {
+    fail section.source.refusal("a wall's tile can't be called {tile}, since that name is taken")
+  }
+
+  if rows.size != 3 or rows.any(row => row.glyphs.size != 3) {
+    fail section.source.refusal("tile {tile} needs a pattern of 3 rows of 3 symbols")
+  }
+
+  if rows[1].glyphs[1] != '#' {
+    fail rows[1].source.moved_right(1)
+      .refusal("the middle of a pattern has to be `#`, the wall itself")
+  }
+
+  var conditions = [Condition.anything; 8]
+  for i, offset in grid.neighbor_offsets {
+    row = rows[offset.y + 1]
+    x = offset.x + 1
+    conditions[i] = Condition.all.first_where(condition => condition.symbol == row.glyphs[x]) else {
+      symbols = Condition.all.map(condition => "{condition.symbol}").join(" ")
+      fail row.source.moved_right(x).refusal("a pattern's symbols are {symbols}")
+    }
+  }
+
+  Pattern { tile, glyph, conditions }
+}

@@ -1,0 +1,51 @@
+fn level_of(text: Str) -> Level { read_level([File { name: "a", text }]) }
+
+fn refusal_of(text: Str) -> Text {
+  _ = level_of(text) catch refusal { return refusal.text() }
+  "accepted"
+}
+
+test "a legend is shared by the rooms of every file, but a room's own entries aren't" {
+  first = File { name: "a", text: "room one\nfloor ,\n|#," }
+  legend = File { name: "b", text: "legend\nwall #\nroom two\n|#" }
+  expect read_level([first, legend]).rooms.map(room => room.name) == ["one", "two"]
+  expect read_level([first, legend, File { name: "c", text: "room three\n|," }]) fails Refusal {
+    message: "`,` isn't in the legend",
+    ..,
+  }
+}
+
+test "a pattern is read around its middle" {
+  expect level_of("room r\nwall #\n|#\ntile t ┌\n|#.+\n|_#=\n|-!?").patterns == [
+    Pattern {
+      tile: "t",
+      glyph: '┌',
+      conditions: [
+        :wall,
+        :floor,
+        :door,
+        :empty,
+        :wall_or_door,
+        :floor_or_empty,
+        :not_wall,
+        :anything,
+      ],
+    },
+  ]
+}
+
+test "a malformed pattern is refused" {
+  drawing = each("", "|???\n|?#?", "|???\n|?#?\n|????", "|???\n|?#?\n|???\n|???")
+  expect refusal_of("tile t\n{drawing}") == "a:1:1: tile t needs a pattern of 3 rows of 3 symbols"
+  expect refusal_of("tile t\n|???\n|???\n|???")
+    == "a:3:3: the middle of a pattern has to be `#`, the wall itself"
+  expect refusal_of("tile t\n|???\n|?#?\n|??x") == "a:4:4: a pattern's symbols are # . + _ = - ! ?"
+  expect refusal_of("tile door\n|???\n|?#?\n|???")
+    == "a:1:1: a wall's tile can't be called door, since that name is taken"
+}
+
+test "a level needs rooms, each with its own name" {
+  expect refusal_of("") == "the level has no rooms"
+  expect refusal_of("legend\nwall #\nroom r\n|#\nroom r\n|#")
+    == "a:5:1: there's already a room r at a:3:1"
+}
