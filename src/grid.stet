@@ -28,3 +28,12 @@ pub table Side | step: Point {
   south        | Point { x: 0, y: 1 }
   west         | Point { x: -1, y: 0 }
 }
+
+pub fn Side.opposite(self) -> Side {
+  match self {
+    :north => :south
+    :east => :west
+    :south => :north
+    :west => :east
+  }
+}
