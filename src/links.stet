@@ -3,7 +3,10 @@ import ./rooms { Door, Room }
 
 // A door, and the position of its room in the level's list.
 pub data End { room: Size, door: Door }
-pub data Link { from: End, to: End }
+
+pub type Link { pub readonly from: End, pub readonly to: End }
+  claim @from.room != @to.room and @from.door.name == @to.door.name
+  claim @to.door.facing == @from.door.facing.opposite()
 
 // Each pair of doors, by their name.
 pub type Links = Map<Text, Link>
@@ -16,7 +19,17 @@ pub spec fn has_end(links: Links, room: Int, door: Door) -> Bool {
       or (link.to.room == room and link.to.door == door))
 }
 
+pub spec fn is_drawn(rooms: [Room], end: End) -> Bool {
+  end.room < rooms.size and rooms[end.room].doors.has(end.door)
+}
+
+pub spec fn are_drawn(rooms: [Room], links: Links) -> Bool {
+  every _, link in links { is_drawn(rooms, link.from) and is_drawn(rooms, link.to) }
+}
+
 pub fn pair_doors(rooms: [Room]) -> Links {
+  claim if succeeds { are_drawn(rooms, result) }
+
   // No door is left out.
   claim if succeeds {
     every index, room in rooms {
@@ -26,11 +39,15 @@ pub fn pair_doors(rooms: [Room]) -> Links {
 
   var links = Links(), unpaired = Map<Text, End>()
   for index, room in rooms {
+    invariant are_drawn(rooms, links)
+    invariant every name, end in unpaired { is_drawn(rooms, end) and end.door.name == name }
     invariant every r in 0..index {
       every door in rooms[r].doors { is_noted(links, unpaired, r, door) }
     }
 
     for at, door in room.doors {
+      invariant are_drawn(rooms, links)
+      invariant every name, end in unpaired { is_drawn(rooms, end) and end.door.name == name }
       invariant every r in 0..index {
         every earlier in rooms[r].doors { is_noted(links, unpaired, r, earlier) }
       }
@@ -66,6 +83,8 @@ spec fn is_noted(links: Links, unpaired: Map<Text, End>, room: Int, door: Door) 
 }
 
 fn link_ends(take from: End, take to: End) -> Link {
+  require from.door.name == to.door.name
+
   door = to.door
   other = from.door.source.text()
   if from.room == to.room {

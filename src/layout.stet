@@ -1,0 +1,177 @@
+// Positions the rooms by lining up their doors.
+import graph
+import ./grid { Point }
+import ./links { End, Link, Links, are_drawn, pair_doors }
+import ./rooms { Door, Room }
+import ./syntax { Refusal }
+
+// A loop of rooms that can't close. Each link leads on from the room where the last one ended. If
+// all the others are lined up, the last link's far door is `gap` away from where it has to be.
+pub data OpenLoop { links: List<Link>, gap: Point }
+
+// Whether a step out of one door lands on the other, when their rooms are at these origins.
+spec fn leads_to(from: Door, from_origin: Point, to: Door, to_origin: Point) -> Bool {
+  from_origin.x + from.at.x + from.facing.step.x == to_origin.x + to.at.x
+    and from_origin.y + from.at.y + from.facing.step.y == to_origin.y + to.at.y
+}
+
+// Whether all doors with the same name are side by side and face each other.
+pub spec fn doors_meet(rooms: [Room], origins: [Point]) -> Bool {
+  origins.size == rooms.size and every a in 0..rooms.size {
+    every b in 0..rooms.size {
+      every from in rooms[a].doors {
+        every to in rooms[b].doors {
+          if a != b and from.name == to.name { leads_to(from, origins[a], to, origins[b]) }
+        }
+      }
+    }
+  }
+}
+
+// Returns where each room's (0, 0) goes. The first room stays where it is.
+pub fn arrange(rooms: [Room]) -> List<Point> {
+  require not rooms.is_empty()
+  claim if succeeds { doors_meet(rooms, result) }
+
+  // A loop is only blamed if there's no way at all to line up the doors.
+  claim every origins: List<Point> {
+    if doors_meet(rooms, origins) { never fails OpenLoop { .. } }
+  }
+
+  links = pair_doors(rooms)
+  origins = spread(rooms, links)
+  if links.any((_, link) => not is_lined_up(link, origins)) {
+    fail shortest_open_loop(links.values(), origins)
+  }
+
+  origins
+}
+
+// How far the origin of the room that a link leads to has to be from that of the room it leaves.
+fn offset(link: Link) -> Point {
+  link.from.door.at.plus(link.from.door.facing.step).minus(link.to.door.at)
+}
+
+fn gap(link: Link, origins: [Point]) -> Point {
+  origins[link.to.room].minus(origins[link.from.room]).minus(offset(link))
+}
+
+fn is_lined_up(link: Link, origins: [Point]) -> Bool { gap(link, origins) == Point { x: 0, y: 0 } }
+
+spec fn agrees(origins: [Point], other: [Point], room: Int) -> Bool {
+  origins[room].x == other[room].x - other[0].x and origins[room].y == other[room].y - other[0].y
+}
+
+// Walks out from the first room, and places each of the others by the first door that reaches it.
+fn spread(rooms: [Room], links: Links) -> List<Point> {
+  require not rooms.is_empty()
+  proved require are_drawn(rooms, links)
+
+  // The doors leave no choice, so any layout in which they meet is this one, moved as a whole.
+  claim if succeeds {
+    result.size == rooms.size and every other: List<Point> {
+      if doors_meet(rooms, other) {
+        every r in 0..rooms.size { agrees(result, other, r) }
+      }
+    }
+  }
+
+  var origins = List.filled(rooms.size, Point { x: 0, y: 0 })
+  var is_placed = List.filled(rooms.size, false), waiting = Deque<Size>()
+  is_placed[0] = true
+  waiting.push_back(0)
+  while waiting.pop_front() is some(room) {
+    invariant origins.size == rooms.size and is_placed.size == rooms.size
+    invariant every other: List<Point> {
+      if doors_meet(rooms, other) {
+        every r in 0..rooms.size {
+          if is_placed[r] { agrees(origins, other, r) }
+        }
+      }
+    }
+
+    for door in rooms[room].doors {
+      invariant origins.size == rooms.size and is_placed.size == rooms.size
+      invariant every other: List<Point> {
+        if doors_meet(rooms, other) {
+          every r in 0..rooms.size {
+            if is_placed[r] { agrees(origins, other, r) }
+          }
+        }
+      }
+
+      pair = links.get(door.name) else panic("every door has been paired")
+      link = if is_placed[pair.from.room] { pair } else { pair.reversed() }
+      if is_placed[link.from.room] and not is_placed[link.to.room] {
+        origins[link.to.room] = origins[link.from.room].plus(offset(link))
+        is_placed[link.to.room] = true
+        waiting.push_back(link.to.room)
+      }
+    }
+  }
+
+  if is_placed.find(false) is some(apart) {
+    fail rooms[apart].source.refusal(
+      "no doors lead from room {rooms[0].name} to room {rooms[apart].name}"
+    )
+  }
+
+  origins
+}
+
+// One misplaced door can break many loops, and the shortest of them is the easiest to mend.
+fn shortest_open_loop(links: [Link], origins: [Point]) -> OpenLoop {
+  lined_up = links.filter(link => is_lined_up(link, origins))
+  edges = lined_up.map(link => (Int(link.from.room), Int(link.to.room)))
+  network = graph.Network.undirected(origins.size, edges) else panic("links join the level's rooms")
+  costs = List.filled(edges.size, u32(1))
+  var shortest: OpenLoop? = none
+  for closing in links {
+    if is_lined_up(closing, origins) { continue }
+    path = network.shortest_path(closing.to.room, closing.from.room, costs) else {
+      panic("the doors that placed the rooms connect them all")
+    }
+
+    if shortest is some(loop_so_far) and loop_so_far.links.size <= path.edges.size + 1 { continue }
+    var around = List<Link>()
+    for step, edge in path.edges {
+      link = lined_up[edge]
+      around.push(if link.from.room == path.nodes[step] { link } else { link.reversed() })
+    }
+
+    around.push(closing)
+    shortest = OpenLoop { links: around, gap: gap(closing, origins) }
+  }
+
+  shortest else panic("some link isn't lined up")
+}
+
+pub fn OpenLoop.refusal(self, rooms: [Room]) -> Refusal {
+  closing = @links[@links.size - 1]
+  names = @links.map(link => link.from.door.name).join(", ")
+  var message = "the loop through doors {names} can't close"
+  for link in @links {
+    message.add(
+      "\n  {link.from.door.name} joins {describe(link.from, rooms)} to {describe(link.to, rooms)}"
+    )
+  }
+
+  message.add(
+    "\n  With the others lined up, {closing.to.door.name} in {rooms[closing.to.room].name} is {distance(@gap)}."
+  )
+  closing.to.door.source.refusal(message)
+}
+
+fn describe(end: End, rooms: [Room]) -> Text { "{rooms[end.room].name} ({end.door.source.text()})" }
+
+fn distance(gap: Point) -> Text {
+  var parts = List<Text>()
+  for (squares, ahead, behind) in [(gap.x, "east", "west"), (gap.y, "south", "north")] {
+    if squares == 0 { continue }
+    parts.push(
+      "{squares.abs().with_noun("square", "squares")} too far {if squares > 0 { ahead } else { behind }}"
+    )
+  }
+
+  parts.join(" and ")
+}
