@@ -1,0 +1,131 @@
+// Lays the rooms' drawings over one another.
+import ./grid { Neighbors, Point }
+import ./rooms { Room, Square }
+import ./syntax { Refusal }
+
+// A square of the world. Only a wall can be drawn by several rooms. It then belongs to the first of
+// them, and its neighbors are whatever any of them draws around it.
+pub data Cell { room: Size, square: Square, neighbors: Neighbors }
+
+pub type Cells = Map<Point, Cell>
+
+// Whether the rooms share nothing but walls.
+pub spec fn are_apart(rooms: [Room], origins: [Point]) -> Bool {
+  origins.size == rooms.size and every a in 0..rooms.size {
+    every b in 0..rooms.size {
+      every p, one in rooms[a].squares {
+        every q, other in rooms[b].squares {
+          if a != b
+              and origins[a].x + p.x == origins[b].x + q.x
+              and origins[a].y + p.y == origins[b].y + q.y {
+            one.kind is :wall and other.kind is :wall
+          }
+        }
+      }
+    }
+  }
+}
+
+// Whether a square that a room draws is in the world, and is that room's own unless it's a wall.
+spec fn shows(cells: Cells, room: Int, origin: Point, at: Point, square: Square) -> Bool {
+  cell = get_at(cells, origin.x + at.x, origin.y + at.y) else return false
+  cell.square.kind == square.kind
+    and (square.kind is :wall or (cell.room == room and cell.square == square))
+}
+
+spec fn get_at<T: Copy>(map: Map<Point, T>, x: Int, y: Int) -> T? {
+  if Int.min_value() <= x <= Int.max_value() and Int.min_value() <= y <= Int.max_value() {
+    map.get(Point { x, y })
+  } else {
+    none
+  }
+}
+
+pub spec fn shows_all(cells: Cells, rooms: [Room], origins: [Point], count: Int) -> Bool {
+  count <= rooms.size and count <= origins.size and every r in 0..count {
+    every at, square in rooms[r].squares { shows(cells, r, origins[r], at, square) }
+  }
+}
+
+// Whether the world has nothing that a room doesn't draw.
+pub spec fn adds_nothing(cells: Cells, rooms: [Room], origins: [Point]) -> Bool {
+  origins.size == rooms.size and every place, cell in cells {
+    cell.room < rooms.size
+      and get_at(
+        rooms[cell.room].squares,
+        place.x - origins[cell.room].x,
+        place.y - origins[cell.room].y,
+      ) == cell.square
+  }
+}
+
+pub fn overlay(rooms: [Room], origins: [Point]) -> Cells {
+  require origins.size == rooms.size
+  claim succeeds == are_apart(rooms, origins)
+  claim if succeeds {
+    shows_all(result, rooms, origins, rooms.size) and adds_nothing(result, rooms, origins)
+  }
+
+  var cells = Cells()
+  for index, room in rooms {
+    invariant shows_all(cells, rooms, origins, index) and adds_nothing(cells, rooms, origins)
+    invariant every _, cell in cells { cell.room < index }
+
+    for at, square in room.squares {
+      invariant shows_all(cells, rooms, origins, index) and adds_nothing(cells, rooms, origins)
+      invariant every done, drawn in room.squares {
+        _rest.has(done) or shows(cells, index, origins[index], done, drawn)
+      }
+
+      invariant every pending, _ in room.squares {
+        if _rest.has(pending)
+            and get_at(cells, origins[index].x + pending.x, origins[index].y + pending.y)
+              is some(cell) {
+          cell.room < index
+        }
+      }
+
+      invariant every _, cell in cells { cell.room <= index }
+
+      place = origins[index].plus(at)
+      if cells.get(place) is some(cell)
+          and not (cell.square.kind is :wall and square.kind is :wall) {
+        other = rooms[cell.room]
+        fail collision(room, at, other, place.minus(origins[cell.room]))
+      }
+
+      add_cell(edit cells, place, Cell { room: index, square, neighbors: room.neighbors(at) })
+    }
+  }
+
+  cells
+}
+
+fn collision(room: Room, at: Point, other: Room, other_at: Point) -> Refusal {
+  above = "this {room.kind_at(at).name} of room {room.name}"
+  below = "a {other.kind_at(other_at).name} of room {other.name}"
+  room.source_of(at).refusal("{above} lands on {below}, at {other.source_of(other_at).text()}")
+}
+
+fn add_cell(edit cells: Cells, place: Point, cell: Cell) {
+  claim every other: Point { other == place or cells.get(other) == (old cells).get(other) }
+  claim cells.get(place) is some(now)
+    and if (old cells).get(place) is some(was) {
+      now.room == was.room and now.square == was.square
+    } else {
+      now == cell
+    }
+
+  edit kept = cells.get_or_insert(place, cell)
+  kept.neighbors = combined(kept.neighbors, cell.neighbors)
+}
+
+// Where both rooms draw a neighbor it's a wall in both, or else the level is refused.
+fn combined(first: Neighbors, second: Neighbors) -> Neighbors {
+  var both = first
+  for i, kind in second {
+    if kind is not :empty { both[i] = kind }
+  }
+
+  both
+}

@@ -1,0 +1,38 @@
+import ./helpers { level_of }
+
+// Lays room q over room p, with its origin at (x, y).
+fn cells_of(p: Str, q: Str, x: Int, y: Int) -> Cells {
+  overlay(level_of("room p\n{p}\nroom q\n{q}").rooms, [Point { x: 0, y: 0 }, Point { x, y }])
+}
+
+fn refusal_of(p: Str, q: Str, x: Int, y: Int) -> Text {
+  _ = cells_of(p, q, x, y) catch refusal { return refusal.text() }
+  "accepted"
+}
+
+test "only walls may overlap" {
+  expect refusal_of("|#.", "|.#", 1, 0)
+    == "a:4:2: this floor of room q lands on a floor of room p, at a:2:3"
+  expect refusal_of("|#g", "|#", 1, 0)
+    == "a:4:2: this wall of room q lands on a floor of room p, at a:2:3"
+  expect refusal_of("|#", "|.A", -1, 0)
+    == "a:4:3: this door of room q lands on a wall of room p, at a:2:2"
+  expect refusal_of("|.A", "|A.", 1, 0)
+    == "a:4:2: this door of room q lands on a door of room p, at a:2:3"
+  expect refusal_of("|.#", "|#.", 1, 0) == "accepted"
+}
+
+test "a room fits in another's empty corner" {
+  cells = cells_of("|.\n|..", "|.", 1, 0)
+  expect cells.size == 4 and cells.get(Point { x: 1, y: 0 })?.room == 1
+}
+
+test "a shared wall sees both rooms" {
+  expect cells_of("|##\n|.#", "|##\n|#.", 1, 0).get(Point { x: 1, y: 0 })?.neighbors
+    == [:empty, :empty, :empty, :wall, :wall, :floor, :wall, :floor]
+}
+
+test "a wall that isn't shared doesn't see the room next door" {
+  expect cells_of("|.#", "|#.", 2, 0).get(Point { x: 1, y: 0 })?.neighbors
+    == [:empty, :empty, :empty, :floor, :empty, :empty, :empty, :empty]
+}
