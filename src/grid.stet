@@ -37,3 +37,32 @@ pub fn Side.opposite(self) -> Side {
     :west => :east
   }
 }
+
+// A rectangle of squares, which includes all four of its edges.
+pub data Area { left: Int, top: Int, right: Int, bottom: Int }
+
+pub spec fn Area.has(self, point: Point) -> Bool {
+  @left <= point.x <= @right and @top <= point.y <= @bottom
+}
+
+// The smallest area that has all of the points.
+pub fn Area.around(points: [Point]) -> Area {
+  require not points.is_empty()
+  claim every point in points { result.has(point) }
+
+  var area = Area { left: points[0].x, top: points[0].y, right: points[0].x, bottom: points[0].y }
+  for point in points {
+    area = Area {
+      left: min(area.left, point.x),
+      top: min(area.top, point.y),
+      right: max(area.right, point.x),
+      bottom: max(area.bottom, point.y),
+    }
+  }
+
+  area
+}
+
+pub fn Area.corner(self) -> Point { Point { x: @left, y: @top } }
+pub fn Area.width(self) -> Int { @right - @left + 1 }
+pub fn Area.height(self) -> Int { @bottom - @top + 1 }

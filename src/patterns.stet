@@ -25,6 +25,13 @@ table allows(condition: Condition, kind: Kind) -> Bool {
   _               | _                         => false
 }
 
+pub table exactly(kind: Kind) -> Condition {
+  :wall  => :wall
+  :floor => :floor
+  :door  => :door
+  :empty => :empty
+}
+
 pub data Pattern {
   tile: Text,
   glyph: Char,                 // how the preview shows the tile

@@ -1,0 +1,65 @@
+// Compiles a level into a world. The rules are claims on World, so nothing that breaks one can
+// reach the output.
+import ./grid { Area, Neighbors, Point }
+import ./layout
+import ./level { Level }
+import ./overlay { Cells }
+import ./patterns { Pattern }
+import ./rooms { Room }
+
+pub type World {
+  pub readonly rooms: List<Room>,
+  pub readonly patterns: List<Pattern>,
+  pub readonly origins: List<Point>,  // one for each room
+  pub readonly cells: Cells,
+  pub readonly wall_patterns: Map<Point, Size>,  // positions in `patterns`
+  pub readonly area: Area,
+}
+  claim layout.doors_meet(@rooms, @origins)
+  claim overlay.are_apart(@rooms, @origins)
+  claim overlay.shows_all(@cells, @rooms, @origins, @rooms.size)
+  claim overlay.adds_nothing(@cells, @rooms, @origins)
+  claim are_best(@wall_patterns, @cells, @patterns)
+  claim every place, _ in @cells { @area.has(place) }
+
+spec fn are_best(wall_patterns: Map<Point, Size>, cells: Cells, all: [Pattern]) -> Bool {
+  every place, cell in cells {
+    if cell.square.kind is :wall {
+      wall_patterns.get(place) is some(chosen) and patterns.is_best(all, cell.neighbors, chosen)
+    }
+  }
+}
+
+pub fn compile(take level: Level) -> World {
+  origins = layout.arrange(level.rooms) catch layout.OpenLoop(open) {
+    fail open.refusal(level.rooms)
+  }
+
+  cells = overlay.overlay(level.rooms, origins)
+  wall_patterns = choose_patterns(level, origins, cells)
+  area = Area.around(cells.keys())
+  World { rooms: level.rooms, patterns: level.patterns, origins, cells, wall_patterns, area }
+}
+
+fn choose_patterns(level: Level, origins: [Point], cells: Cells) -> Map<Point, Size> {
+  claim if succeeds { are_best(result, cells, level.patterns) }
+
+  var chosen = Map<Point, Size>()
+  for place, cell in cells {
+    if cell.square.kind is not :wall { continue }
+    chosen[place] = patterns.choose(level.patterns, cell.neighbors) else {
+      source = level.rooms[cell.room].source_of(place.minus(origins[cell.room]))
+      fail source.refusal(
+        "no pattern matches this wall. One that would is:\n{drawing(cell.neighbors)}"
+      )
+    }
+  }
+
+  chosen
+}
+
+// Draws the pattern that matches just these neighbors, ready to paste into a level.
+fn drawing(neighbors: Neighbors) -> Text {
+  s = neighbors.map(kind => patterns.exactly(kind).symbol)
+  "  |{s[0]}{s[1]}{s[2]}\n  |{s[3]}#{s[4]}\n  |{s[5]}{s[6]}{s[7]}"
+}

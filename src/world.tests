@@ -1,0 +1,37 @@
+import ./helpers { level_of }
+
+const any_wall = "tile any\n|???\n|?#?\n|???\n"
+
+fn tile_at(world: World, x: Int, y: Int) -> Text? {
+  world.patterns[try world.wall_patterns.get(Point { x, y })].tile
+}
+
+fn refusal_of(text: Str) -> Text {
+  _ = compile(level_of(text)) catch refusal { return refusal.text() }
+  "accepted"
+}
+
+test "each wall gets a tile, and the area fits around the rooms" {
+  world =
+    compile(level_of("{any_wall}tile lintel\n|???\n|?#?\n|?+?\nroom p\n|\n| ##\n| A.\nroom q\n|.A"))
+  expect tile_at(world, 1, 1) == "lintel"
+  expect tile_at(world, 2, 1) == "any"
+  expect tile_at(world, 2, 2) is none
+  expect world.area == Area { left: -1, top: 1, right: 2, bottom: 2 }
+}
+
+test "a wall that no pattern matches is refused, with a pattern that would do" {
+  room = "room p\n| #\n|.A\nroom q\n|A.\n"
+  expect refusal_of(room)
+    == "a:2:3: no pattern matches this wall. One that would is:\n  |___\n  |_#_\n  |.+_"
+  expect refusal_of("{room}tile t\n  |___\n  |_#_\n  |.+_") == "accepted"
+}
+
+test "rooms whose doors line up are still refused if they collide" {
+  expect refusal_of("room p\n|.A\n|.#..\nroom q\n|A.\n|#.")
+    == "a:6:2: this wall of room q lands on a floor of room p, at a:3:4"
+}
+
+test "an open loop is named, and not the collision that it causes" {
+  expect refusal_of("room p\n|.A\n|.#.B\nroom q\n|A.\n|B.").contains("the loop through doors a, b")
+}
