@@ -1,0 +1,71 @@
+import ./helpers { level_of }
+
+const two_rooms = """
+  tile any ▒
+    |???
+    |?#?
+    |???
+  tile unused
+    |+++
+    |+#+
+    |+++
+  tile lintel ▄
+    |???
+    |?#?
+    |?+?
+  tile any ░
+    |???
+    |?#?
+    |?.?
+  room "hall"
+    | ###
+    | A.g
+  room cell
+    |gA
+    |#
+  """
+
+fn written(text: Str, write: fn(World, fn([u8]) fails io.Error) fails io.Error) -> Text {
+  var bytes = List<u8>()
+  write(world.compile(level_of(text)), piece => bytes.extend(piece))
+  bytes.into_text() else panic("the output is UTF-8")
+}
+
+test "the preview shows walls by their patterns, and the rest as it was drawn" {
+  expect written(two_rooms, write_preview) == "  ▄░░\ngAA.g\n▒\n"
+}
+
+test "the map numbers each tile once, in the order they're written" {
+  expect written(two_rooms, write_map) == """
+    \{
+      "width": 5,
+      "height": 3,
+      "tiles": ["empty","floor","door","any","unused","lintel"],
+      "rows": [
+        [0,0,5,3,3],
+        [1,2,2,1,1],
+        [3,0,0,0,0]
+      ],
+      "rooms": [
+        \{"name":"\\"hall\\"","x":2,"y":0,"width":3,"height":2},
+        \{"name":"cell","x":0,"y":1,"width":2,"height":2}
+      ],
+      "doors": [
+        \{"name":"a","room":"\\"hall\\"","x":2,"y":1,"facing":"west"},
+        \{"name":"a","room":"cell","x":1,"y":1,"facing":"east"}
+      ]
+    }
+
+    """
+}
+
+test "creatures are listed by room, with their places on the map" {
+  expect written(two_rooms, write_creatures) == """
+    [
+      \{"name":"goblin","room":"\\"hall\\"","x":4,"y":1},
+      \{"name":"goblin","room":"cell","x":0,"y":1}
+    ]
+
+    """
+  expect written("room r\n|.", write_creatures) == "[]\n"
+}
