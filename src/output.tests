@@ -1,4 +1,4 @@
-import ./helpers { level_of }
+import ./helpers { level_of, written }
 
 const two_rooms = """
   tile any ▒
@@ -25,18 +25,14 @@ const two_rooms = """
     |#
   """
 
-fn written(text: Str, write: fn(World, fn([u8]) fails io.Error) fails io.Error) -> Text {
-  var bytes = List<u8>()
-  write(world.compile(level_of(text)), piece => bytes.extend(piece))
-  bytes.into_text() else panic("the output is UTF-8")
-}
+fn world_of(text: Str) -> World { world.compile(level_of(text)) }
 
 test "the preview shows walls by their patterns, and the rest as it was drawn" {
-  expect written(two_rooms, write_preview) == "  ▄░░\ngAA.g\n▒\n"
+  expect written(world_of(two_rooms), write_preview) == "  ▄░░\ngAA.g\n▒\n"
 }
 
 test "the map numbers each tile once, in the order they're written" {
-  expect written(two_rooms, write_map) == """
+  expect written(world_of(two_rooms), write_map) == """
     \{
       "width": 5,
       "height": 3,
@@ -60,12 +56,12 @@ test "the map numbers each tile once, in the order they're written" {
 }
 
 test "creatures are listed by room, with their places on the map" {
-  expect written(two_rooms, write_creatures) == """
+  expect written(world_of(two_rooms), write_creatures) == """
     [
       \{"name":"goblin","room":"\\"hall\\"","x":4,"y":1},
       \{"name":"goblin","room":"cell","x":0,"y":1}
     ]
 
     """
-  expect written("room r\n|.", write_creatures) == "[]\n"
+  expect written(world_of("room r\n|."), write_creatures) == "[]\n"
 }

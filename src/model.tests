@@ -1,0 +1,284 @@
+// Compares the whole compiler with a slow, plain model, on random levels. The model never reads the
+// level's text: it works from the plan that the text was written from.
+import json { Json }
+import random
+import ./helpers
+import ./level
+import ./output
+import ./syntax
+import ./world
+
+type Spot = (Int, Int)
+
+// A door's name is its letter. It faces `step` in room `a`, and the opposite way in room `b`.
+data Join { letter: Char, a: Int, a_at: Spot, b: Int, b_at: Spot, step: Spot }
+data Plan { rooms: List<Map<Spot, Char>>, joins: List<Join>, patterns: List<Text> }
+
+const steps: List<Spot> = [(0, -1), (1, 0), (0, 1), (-1, 0)]
+
+fn pick(edit rng: random.Rng, symbols: Str) -> Char { Char(symbols[rng.below(symbols.size)]) }
+
+fn random_room(edit rng: random.Rng) -> Map<Spot, Char> {
+  var room = Map<Spot, Char>()
+  width = 3 + rng.below(3)
+  height = 3 + rng.below(3)
+  for y in 0..height {
+    for x in 0..width {
+      is_inside = 0 < x < width - 1 and 0 < y < height - 1
+      room[(x, y)] = if is_inside { pick(edit rng, "...g") } else { '#' }
+    }
+  }
+
+  room
+}
+
+// A wall that could become a door that faces this way.
+fn doorway(edit rng: random.Rng, room: Map<Spot, Char>, step: Spot) -> Spot? {
+  walls = room.keys()
+    .filter(((x, y)) => room[(x, y)] == '#' and kind(room.get((x - step.0, y - step.1))) == '.')
+  copy try rng.choice(walls)
+}
+
+fn random_plan(seed: u64) -> Plan {
+  var rng = random.new(seed), plan = Plan { rooms: [], joins: [], patterns: [] }
+  count = 1 + rng.below(6)
+  for _ in 0..count { plan.rooms.push(random_room(edit rng)) }
+
+  // Each room is joined to an earlier one, and any further doors make loops.
+  for n in 1..count + rng.below(3) {
+    b = if n < count { n } else { rng.below(count) }
+    a = rng.below(min(n, count))
+    step = steps[rng.below(4)]
+    a_at = doorway(edit rng, plan.rooms[a], step) else continue
+    b_at = doorway(edit rng, plan.rooms[b], (-step.0, -step.1)) else continue
+    if a == b { continue }
+    letter = Char(u8(64 + n))
+    plan.rooms[a][a_at] = letter
+    plan.rooms[b][b_at] = letter
+    plan.joins.push(Join { letter, a, a_at, b, b_at, step })
+  }
+
+  for _ in 0..20 {
+    var pattern = ""
+    for i in 0..9 {
+      pattern.push_char(if i == 4 { '#' } else { pick(edit rng, "#.+_=-!????????????") })
+    }
+
+    plan.patterns.push(pattern)
+  }
+
+  plan.patterns.insert(rng.below(20), "????#????")
+  plan
+}
+
+fn tile_glyph(pattern: Int) -> Char { Char("0123456789mnopqrstuvw"[pattern]) }
+
+fn Plan.text(self) -> Text {
+  var text = "legend\nwall #\nfloor .\ncreature g goblin\n"
+  for join in @joins { text.add("door {join.letter} {join.letter}\n") }
+  for i, p in @patterns {
+    text.add("tile t{i} {tile_glyph(i)}\n|{p[..3]}\n|{p[3..6]}\n|{p[6..]}\n")
+  }
+
+  for i, room in @rooms {
+    text.add("room r{i}")
+    for (x, _), glyph in room {
+      text.add(if x == 0 { "\n|{glyph}" } else { "{glyph}" })
+    }
+
+    text.add("\n")
+  }
+
+  text
+}
+
+fn kind(glyph: Char?) -> Char {
+  match glyph else ' ' {
+    ' ' => '_'
+    '#' => '#'
+    '.' | 'g' => '.'
+    else => '+'
+  }
+}
+
+// The kinds that a pattern's symbol stands for.
+fn kinds(symbol: Char) -> Text {
+  match symbol {
+    '=' => "#+"
+    '-' => "._"
+    '!' => ".+_"
+    '?' => "#.+_"
+    else => "{symbol}"
+  }
+}
+
+// Places the rooms that can be reached from `start`, or returns none if the joins disagree.
+fn place(joins: [Join], start: Int) -> Map<Int, Spot>? {
+  var origins = Map.of_pairs([(start, (0, 0))])
+  for _ in 0..=joins.size {
+    for join in joins {
+      dx = join.a_at.0 + join.step.0 - join.b_at.0
+      dy = join.a_at.1 + join.step.1 - join.b_at.1
+      if origins.get(join.a) is some((x, y)) {
+        if origins.get_or_insert(join.b, (x + dx, y + dy)) != (x + dx, y + dy) { return none }
+      } else if origins.get(join.b) is some((x, y)) {
+        origins[join.a] = (x - dx, y - dy)
+      }
+    }
+  }
+
+  origins
+}
+
+// The position of the pattern for a wall, given the rooms that draw it.
+fn best_pattern(patterns: [Text], owners: [Map<Spot, Char>], x: Int, y: Int) -> Int {
+  around = List.filled_by(
+    9,
+    i => kind(owners.filter_map(room => copy room.get((x + i % 3 - 1, y + i / 3 - 1))).first()),
+  )
+  var ranked = List<(Int, Int)>()
+  for index, pattern in patterns {
+    allowed = pattern.char_list().map(kinds)
+    if List.filled_by(9, i => allowed[i].contains("{around[i]}")).all(fits => fits) {
+      ranked.push((allowed.sum(each_kinds => each_kinds.size), index))
+    }
+  }
+
+  ranked.sorted()[0].1
+}
+
+data MapFile is Json { tiles: List<Text>, rows: List<List<Int>> }
+data CreatureLine is Json { room: Text, x: Int, y: Int }
+
+data Picture {
+  preview: Text = "",
+  tiles: List<List<Text>> = [],
+  creatures: List<CreatureLine> = [],
+}
+
+type Outcome = apart | open_loop | collision | built(Picture, shares_a_wall: Bool)
+
+fn modeled(plan: Plan) -> Outcome {
+  var reached = Set.of([0])
+  for _ in plan.rooms {
+    for join in plan.joins {
+      if reached.has(join.a) or reached.has(join.b) { reached.extend([join.a, join.b]) }
+    }
+  }
+
+  if reached.size < plan.rooms.size { return :apart }
+  origins = place(plan.joins, 0) else return :open_loop
+  left = origins.values().map(origin => origin.0).sorted()[0]
+  top = origins.values().map(origin => origin.1).sorted()[0]
+  var placed = List<Map<Spot, Char>>()
+  var picture = Picture {}
+  var width = 0
+  var height = 0
+  var shares_a_wall = false
+  for i, room in plan.rooms {
+    var moved = Map<Spot, Char>()
+    for spot, glyph in room {
+      (x, y) = (spot.0 + origins[i].0 - left, spot.1 + origins[i].1 - top)
+      moved[(x, y)] = glyph
+      width = max(width, x + 1)
+      height = max(height, y + 1)
+      if glyph == 'g' { picture.creatures.push(CreatureLine { room: "r{i}", x, y }) }
+    }
+
+    placed.push(moved)
+  }
+
+  for y in 0..height {
+    var line = "", row = List<Text>()
+    for x in 0..width {
+      owners = placed.filter(room => room.has((x, y)))
+      if owners.size > 1 and owners.any(room => room[(x, y)] != '#') { return :collision }
+      if owners.size > 1 { shares_a_wall = true }
+      glyph = if owners.is_empty() { ' ' } else { owners[0][(x, y)] }
+      if glyph == '#' {
+        pattern = best_pattern(plan.patterns, owners, x, y)
+        line.push_char(tile_glyph(pattern))
+        row.push("t{pattern}")
+      } else {
+        line.push_char(glyph)
+        row.push(match kind(glyph) {
+          '_' => "empty"
+          '.' => "floor"
+          else => "door"
+        })
+      }
+    }
+
+    picture.preview.add("{line.trim_end()}\n")
+    picture.tiles.push(row)
+  }
+
+  :built(picture, shares_a_wall)
+}
+
+fn compiled(text: Str) -> Picture {
+  built = world.compile(level.read_level([level.File { name: "a", text }]))
+  map = json.decode<MapFile>(helpers.written(built, output.write_map))
+  Picture {
+    preview: helpers.written(built, output.write_preview),
+    tiles: map.rows.map(row => row.map(number => map.tiles[number])),
+    creatures: json.decode<List<CreatureLine>>(helpers.written(built, output.write_creatures)),
+  }
+}
+
+fn refusal_of(text: Str) -> Text {
+  _ = compiled(text) catch syntax.Refusal(refusal) { return refusal.message }
+  "accepted"
+}
+
+// The named doors can't all be lined up, but they can if any one of them is left out.
+fn expect_an_open_loop(plan: Plan, message: Str) {
+  names = message.lines()[0].trim_prefix("the loop through doors ").trim_suffix(" can't close")
+  named = plan.joins.filter(join => names.contains("{join.letter}"))
+  expect named.size >= 2 and place(named, named[0].a) is none
+  for left_out in named {
+    expect place(named.filter(join => join != left_out), left_out.a) is not none
+  }
+}
+
+test "the compiler agrees with the model" {
+  set_time_limit(120s)
+  var seen = Map<Text, Int>()
+  for seed in 0..6000 {
+    plan = random_plan(u64(seed))
+    text = plan.text()
+    match modeled(plan) {
+      :apart => {
+        expect refusal_of(text).starts_with("no doors lead")
+        seen.increment("apart")
+      }
+      :open_loop => {
+        expect_an_open_loop(plan, refusal_of(text))
+        seen.increment("open loop")
+      }
+      :collision => {
+        expect refusal_of(text).contains("lands on")
+        seen.increment("collision")
+      }
+      :built(picture, shares_a_wall) => {
+        expect compiled(text) == picture
+        seen.increment(if shares_a_wall { "shared wall" } else { "built" })
+        if plan.joins.size >= plan.rooms.size { seen.increment("closed loop") }
+      }
+    }
+  }
+
+  expect seen.size == 6 and seen.all((_, count) => count >= 10)
+}
+
+// Changes one character of a valid level, or cuts the level off there.
+test "a damaged level is compiled or refused, and never panics" (
+  seed: u64,
+  position: u16,
+  new: Char?,
+) {
+  var chars = random_plan(seed).text().char_list()
+  index = chars.size - 1 - Int(position) % chars.size
+  if new is some(c) { chars[index] = c } else { chars.truncate(index) }
+  _ = refusal_of(chars.map(c => "{c}").join(""))
+}
