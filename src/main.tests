@@ -92,3 +92,15 @@ test "a full disk exits with 3, and leaves the last output alone" with scenarios
 test "two runs at once leave the files of just one" with scenarios {
   with_tool(() => check_concurrent("common small -o out", "common large -o out"))
 }
+
+const example_tiles: [u8] = embed "../examples/tiles.level"
+const example_keep: [u8] = embed "../examples/keep.level"
+const example_preview: [u8] = embed "../examples/keep.preview"
+
+test "the example compiles to its preview" with scenarios {
+  with_tool(() => {
+    write_file("tiles", example_tiles)
+    write_file("keep", example_keep)
+    expect run_command("tiles keep") == CommandResult { stdout: example_preview.utf8_lossy() }
+  })
+}
