@@ -1,0 +1,73 @@
+#!/usr/bin/env python3
+# Cuts a large world into rooms, shuffles them, and checks that $PROGRAM puts it together again.
+# An argument sets how many rooms there are on a side.
+import json
+import os
+import random
+import subprocess
+import sys
+
+SIDE = int(sys.argv[1]) if len(sys.argv) > 1 else 100
+WIDTH, HEIGHT = 16, 9
+HEADER = "legend\nwall #\nfloor .\ncreature g goblin\ntile rock\n|???\n|?#?\n|???\n"
+
+
+def doors(column, row, is_broken=False):
+    every_door = [
+        ("N", f"s{column}_{row - 1}", 3, 0, row > 0),
+        ("S", f"s{column}_{row}", 3, HEIGHT - 1, row < SIDE - 1),
+        ("W", f"e{column - 1}_{row}", 0, 5 if is_broken else 4, column > 0),
+        ("E", f"e{column}_{row}", WIDTH - 1, 4, column < SIDE - 1),
+    ]
+    return [door[:4] for door in every_door if door[4]]
+
+
+def drawing(column, row, is_broken=False):
+    rows = [["#"] * WIDTH for _ in range(HEIGHT)]
+    for y in range(1, HEIGHT - 1):
+        rows[y][1:-1] = "." * (WIDTH - 2)
+    rows[1 + row % 7][1 + column % 14] = "g"
+    for glyph, _, x, y in doors(column, row, is_broken):
+        rows[y][x] = glyph
+    return ["".join(squares) for squares in rows]
+
+
+def compile_level(order, broken=None):
+    with open("level", "w") as level:
+        level.write(HEADER)
+        for room in order:
+            level.write(f"room r{room[0]}_{room[1]}\n")
+            level.writelines(f"door {glyph} {name}\n" for glyph, name, _, _ in doors(*room))
+            level.writelines(f"|{line}\n" for line in drawing(*room, room == broken))
+    command = [os.environ["PROGRAM"], "level", "--out", "out"]
+    return subprocess.run(command, capture_output=True, text=True)
+
+
+order = [(column, row) for column in range(SIDE) for row in range(SIDE)]
+random.Random(1).shuffle(order)
+run = compile_level(order)
+assert run.returncode == 0, run.stderr
+
+expected = [
+    "".join(parts)
+    for row in range(SIDE)
+    for parts in zip(*(drawing(column, row) for column in range(SIDE)))
+]
+assert open("out/preview.txt").read().splitlines() == expected
+
+world = json.load(open("out/world.json"))
+assert (world["width"], world["height"]) == (SIDE * WIDTH, SIDE * HEIGHT)
+assert world["rows"] == [[{"#": 3, ".": 1, "g": 1}.get(c, 2) for c in line] for line in expected]
+assert [(r["x"], r["y"]) for r in world["rooms"]] == [(c * WIDTH, r * HEIGHT) for c, r in order]
+assert len(world["doors"]) == 4 * SIDE * (SIDE - 1)
+assert all(expected[d["y"]][d["x"]] == d["facing"][0].upper() for d in world["doors"])
+
+creatures = json.load(open("out/creatures.json"))
+assert len(creatures) == SIDE * SIDE and all(expected[c["y"]][c["x"]] == "g" for c in creatures)
+
+# A misplaced door in the first room shifts much of the world, and breaks many long loops. The
+# message still names just the four doors around it.
+middle = (SIDE // 2, SIDE // 2)
+run = compile_level([middle] + [room for room in order if room != middle], broken=middle)
+assert run.returncode == 1 and run.stderr.count(" joins ") == 4, run.stderr
+assert f"e{middle[0] - 1}_{middle[1]} joins" in run.stderr, run.stderr
