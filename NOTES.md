@@ -21,3 +21,17 @@ SPEC.md is a short brief. Where it's silent, this is what the program does today
    that can close is never blamed.
 5. The map, the creature list and the preview show the same world, with each creature where we drew it.
 6. A level that's refused leaves the last good output alone, and no run overwrites a level's files.
+
+## Other rules that a user would notice
+- A run reports only the first fault that it finds.
+- When several loops can't close, it names a short one, in the order that you'd walk it.
+- A name is one word, and upper and lower case differ. No two rooms have the same name, and a wall's
+  tile can't be called `empty`, `floor` or `door`.
+- A legend's or a tile's character is visible and one column wide, so that rows line up as they look.
+  That rules out most emoji.
+- A character has one meaning in the shared legend, and one in a room's. Repeating an entry is fine.
+- No blank line or comment may come between a drawing's rows. A bare `|` is an empty row.
+- A room doesn't have to be walled in.
+- Each output file is replaced whole. A run that's killed as it puts the three in place may leave some
+  old and some new, until the next run.
+- If an output file would replace one of the level's files, the run exits with 2 and writes nothing.
