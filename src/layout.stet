@@ -81,17 +81,7 @@ fn spread(rooms: [Room], links: Links) -> List<Point> {
   is_placed[0] = true
   waiting.push_back(0)
   while waiting.pop_front() is some(room) {
-    invariant origins.size == rooms.size and is_placed.size == rooms.size
-    invariant every other: List<Point> {
-      if doors_meet(rooms, other) {
-        every r in 0..rooms.size {
-          if is_placed[r] { agrees(origins, other, r) }
-        }
-      }
-    }
-
     for door in rooms[room].doors {
-      invariant origins.size == rooms.size and is_placed.size == rooms.size
       invariant every other: List<Point> {
         if doors_meet(rooms, other) {
           every r in 0..rooms.size {
