@@ -26,7 +26,7 @@ text preview.
 ```
 
 It exits with 1 if the level is refused, and says where and why. It exits with 2 for a wrong command
-line or a file that can't be read, and with 3 if the `--out` folder can't be written.
+line or a file that can't be read, and with 3 if the output can't be written.
 
 ## Writing a level
 A level is one or more UTF-8 files of `legend`, `tile` and `room` sections, in any order. Each row of

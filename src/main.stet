@@ -25,11 +25,11 @@ table Output | file_name: Str {
 
 type Failure = refused(Refusal) | bad_input(Text) | write_failed(Text)
 
-fn run(options: Options) {
-  // Nothing is written unless the whole level has compiled.
-  claim before save(_, _) { world.compile returned _ }
-  claim never uses files except [files.read, save]
+// Nothing is written unless the whole level has compiled.
+claim before save(_, _) { world.compile returned _ }
+claim never uses files except [files.read, save]
 
+fn run(options: Options) {
   files = options.files.map(file => level.File {
     name: file.text(),
     text: io.read_text(file.path()),
