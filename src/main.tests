@@ -36,6 +36,14 @@ test "with --out, it writes three files" with scenarios {
   })
 }
 
+test "a tie goes to the pattern in the file that's named first" with scenarios {
+  with_tool(() => {
+    write_file("moss", "tile moss %\n|???\n|?#?\n|???\n")
+    expect run_command("common moss small") == CommandResult { stdout: "▒.AAg▒\n" }
+    expect run_command("small moss common") == CommandResult { stdout: "%.AAg%\n" }
+  })
+}
+
 test "a refused level leaves the last output alone" with scenarios {
   with_tool(() => {
     expect run_command("common small -o out").exit_code == 0

@@ -55,6 +55,12 @@ test "the map numbers each tile once, in the order they're written" {
     """
 }
 
+test "a room's place and size leave out the empty rows and columns around its drawing" {
+  map = written(world_of("room p\n|\n|\n|  .A\n|\nroom q\n|\n|  g\n| A.\n|  .\n|"), write_map)
+  expect map.contains(`{"name":"p","x":0,"y":1,"width":2,"height":1}`)
+  expect map.contains(`{"name":"q","x":2,"y":0,"width":2,"height":3}`)
+}
+
 test "creatures are listed by room, with their places on the map" {
   expect written(world_of(two_rooms), write_creatures) == """
     [

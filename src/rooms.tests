@@ -31,6 +31,12 @@ test "a room's own legend comes first" {
   expect room_of("creature g ghost\n|g").creatures[0].name == "ghost"
 }
 
+test "a room's own entry covers every use of its character" {
+  room = room_of("creature g ghost\ndoor A attic\n|g#g\n|A#A\n| g")
+  expect room.creatures.map(creature => creature.name) == ["ghost", "ghost", "ghost"]
+  expect room.doors.map(door => door.name) == ["attic", "attic"]
+}
+
 test "a character has one meaning in a legend" {
   expect refusal_of("wall x\nwall x\n|x") == "accepted"
   expect refusal_of("wall x\nfloor x\n|x") == "a:3:1: `x` has another meaning at a:2:1"
