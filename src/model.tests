@@ -18,25 +18,42 @@ const steps: List<Spot> = [(0, -1), (1, 0), (0, 1), (-1, 0)]
 
 fn pick(edit rng: random.Rng, symbols: Str) -> Char { Char(symbols[rng.below(symbols.size)]) }
 
+// A walled rectangle, which may have margins. A ragged one also has holes, and walls inside it.
 fn random_room(edit rng: random.Rng) -> Map<Spot, Char> {
   var room = Map<Spot, Char>()
+  (left, top) = (rng.below(3), rng.below(3))
   width = 3 + rng.below(3)
   height = 3 + rng.below(3)
+  is_ragged = rng.below(3) == 0
   for y in 0..height {
     for x in 0..width {
       is_inside = 0 < x < width - 1 and 0 < y < height - 1
-      room[(x, y)] = if is_inside { pick(edit rng, "...g") } else { '#' }
+      var glyph = if is_inside { pick(edit rng, "...g") } else { '#' }
+      if is_ragged and (x, y) != (1, 1) and rng.below(3) == 0 { glyph = pick(edit rng, "   #.") }
+      if glyph != ' ' { room[(left + x, top + y)] = glyph }
     }
   }
 
   room
 }
 
-// A wall that could become a door that faces this way.
+// A wall that could become a door that faces this way, and no other.
 fn doorway(edit rng: random.Rng, room: Map<Spot, Char>, step: Spot) -> Spot? {
-  walls = room.keys()
-    .filter(((x, y)) => room[(x, y)] == '#' and kind(room.get((x - step.0, y - step.1))) == '.')
+  walls = room.keys().filter(((x, y)) => {
+    ways_out = steps.filter(
+      ((dx, dy)) => not room.has((x + dx, y + dy)) and kind(room.get((x - dx, y - dy))) == '.'
+    )
+    room[(x, y)] == '#' and ways_out == [step]
+  })
+
   copy try rng.choice(walls)
+}
+
+// The top left and bottom right corners of the smallest rectangle around some spots.
+fn corners(spots: [Spot]) -> (Spot, Spot) {
+  xs = spots.map(spot => spot.0).sorted()
+  ys = spots.map(spot => spot.1).sorted()
+  ((xs[0], ys[0]), (xs[xs.size - 1], ys[ys.size - 1]))
 }
 
 fn random_plan(seed: u64) -> Plan {
@@ -81,12 +98,14 @@ fn Plan.text(self) -> Text {
   }
 
   for i, room in @rooms {
-    text.add("room r{i}")
-    for (x, _), glyph in room {
-      text.add(if x == 0 { "\n|{glyph}" } else { "{glyph}" })
-    }
+    text.add("room r{i}\n")
 
-    text.add("\n")
+    // Every other room ends with an empty row.
+    (_, (right, bottom)) = corners(room.keys())
+    for y in 0..=bottom + i % 2 {
+      row = List.filled_by(right + 1, x => "{room.get((x, y)) else ' '}").join("")
+      text.add("|{row}\n")
+    }
   }
 
   text
@@ -147,14 +166,21 @@ fn best_pattern(patterns: [Text], owners: [Map<Spot, Char>], x: Int, y: Int) -> 
   ranked.sorted()[0].1
 }
 
-data MapFile is Json { tiles: List<Text>, rows: List<List<Int>> }
+data RoomLine is Json { name: Text, x: Int, y: Int, width: Int, height: Int }
+data DoorLine is Json { name: Text, room: Text, x: Int, y: Int, facing: Text }
 data CreatureLine is Json { room: Text, x: Int, y: Int }
 
-data Picture {
-  preview: Text = "",
-  tiles: List<List<Text>> = [],
-  creatures: List<CreatureLine> = [],
+data MapFile is Json {
+  width: Int = 0,
+  height: Int = 0,
+  tiles: List<Text> = [],
+  rows: List<List<Int>> = [],
+  rooms: List<RoomLine> = [],
+  doors: List<DoorLine> = [],
 }
+
+// All that's in the three files.
+data Picture { preview: Text = "", map: MapFile = MapFile {}, creatures: List<CreatureLine> = [] }
 
 type Outcome = apart | open_loop | collision | built(Picture, shares_a_wall: Bool)
 
@@ -168,29 +194,15 @@ fn modeled(plan: Plan) -> Outcome {
 
   if reached.size < plan.rooms.size { return :apart }
   origins = place(plan.joins, 0) else return :open_loop
-  left = origins.values().map(origin => origin.0).sorted()[0]
-  top = origins.values().map(origin => origin.1).sorted()[0]
-  var placed = List<Map<Spot, Char>>()
-  var picture = Picture {}
-  var width = 0
-  var height = 0
-  var shares_a_wall = false
-  for i, room in plan.rooms {
-    var moved = Map<Spot, Char>()
-    for spot, glyph in room {
-      (x, y) = (spot.0 + origins[i].0 - left, spot.1 + origins[i].1 - top)
-      moved[(x, y)] = glyph
-      width = max(width, x + 1)
-      height = max(height, y + 1)
-      if glyph == 'g' { picture.creatures.push(CreatureLine { room: "r{i}", x, y }) }
-    }
-
-    placed.push(moved)
-  }
-
-  for y in 0..height {
-    var line = "", row = List<Text>()
-    for x in 0..width {
+  unshifted = List.filled_by(plan.rooms.size, i => moved(plan.rooms[i], origins[i]))
+  ((left, top), (right, bottom)) = corners(unshifted.flat_map(room => room.keys()))
+  placed = unshifted.map(room => moved(room, (-left, -top)))
+  var picture = listed(plan, placed), shares_a_wall = false
+  picture.map.width = right - left + 1
+  picture.map.height = bottom - top + 1
+  for y in 0..picture.map.height {
+    var line = "", row = List<Int>()
+    for x in 0..picture.map.width {
       owners = placed.filter(room => room.has((x, y)))
       if owners.size > 1 and owners.any(room => room[(x, y)] != '#') { return :collision }
       if owners.size > 1 { shares_a_wall = true }
@@ -198,30 +210,63 @@ fn modeled(plan: Plan) -> Outcome {
       if glyph == '#' {
         pattern = best_pattern(plan.patterns, owners, x, y)
         line.push_char(tile_glyph(pattern))
-        row.push("t{pattern}")
+        row.push(3 + pattern)
       } else {
         line.push_char(glyph)
         row.push(match kind(glyph) {
-          '_' => "empty"
-          '.' => "floor"
-          else => "door"
+          '_' => 0
+          '.' => 1
+          else => 2
         })
       }
     }
 
     picture.preview.add("{line.trim_end()}\n")
-    picture.tiles.push(row)
+    picture.map.rows.push(row)
   }
 
   :built(picture, shares_a_wall)
 }
 
+fn moved(room: Map<Spot, Char>, by: Spot) -> Map<Spot, Char> {
+  Map.of(room.keys(), ((x, y)) => ((x + by.0, y + by.1), room[(x, y)]))
+}
+
+// The lists of tiles, rooms, doors and creatures, once the rooms are in their places on the map.
+fn listed(plan: Plan, placed: [Map<Spot, Char>]) -> Picture {
+  var picture = Picture { map: MapFile { tiles: ["empty", "floor", "door"] } }
+  for i in 0..plan.patterns.size { picture.map.tiles.push("t{i}") }
+  for i, squares in placed {
+    room = "r{i}"
+    ((left, top), (right, bottom)) = corners(squares.keys())
+    picture.map.rooms.push(RoomLine {
+      name: room,
+      x: left,
+      y: top,
+      width: right - left + 1,
+      height: bottom - top + 1,
+    })
+
+    for (x, y), glyph in squares {
+      if glyph == 'g' { picture.creatures.push(CreatureLine { room, x, y }) }
+      join = plan.joins.first_where(each_join => each_join.letter == glyph) else continue
+      step = if join.a == i { join.step } else { (-join.step.0, -join.step.1) }
+      picture.map.doors.push(DoorLine { name: "{glyph}", room, x, y, facing: compass(step) })
+    }
+  }
+
+  picture
+}
+
+fn compass(step: Spot) -> Str {
+  ["north", "east", "south", "west"][steps.find(step) else panic("it's one of the four steps")]
+}
+
 fn compiled(text: Str) -> Picture {
   built = world.compile(level.read_level([level.File { name: "a", text }]))
-  map = json.decode<MapFile>(helpers.written(built, output.write_map))
   Picture {
     preview: helpers.written(built, output.write_preview),
-    tiles: map.rows.map(row => row.map(number => map.tiles[number])),
+    map: json.decode<MapFile>(helpers.written(built, output.write_map)),
     creatures: json.decode<List<CreatureLine>>(helpers.written(built, output.write_creatures)),
   }
 }
