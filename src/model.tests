@@ -12,7 +12,22 @@ type Spot = (Int, Int)
 
 // A door's name is its letter. It faces `step` in room `a`, and the opposite way in room `b`.
 data Join { letter: Char, a: Int, a_at: Spot, b: Int, b_at: Spot, step: Spot }
-data Plan { rooms: List<Map<Spot, Char>>, joins: List<Join>, patterns: List<Text> }
+
+// What a room's own legend says, and so which creature each of its characters is. The shared legend
+// has `.` as a floor, `g` as a goblin and `r` as a rat.
+table OwnLegend | entries: Str                   | dot: Str? | g: Str?  | r: Str? {
+  shared_only   | ""                             | none      | "goblin" | "rat"
+  haunted       | "creature g ghost\n"           | none      | "ghost"  | "rat"
+  cleared       | "floor g\ncreature r goblin\n" | none      | none     | "goblin"
+  infested      | "creature . mite\n"            | "mite"    | "goblin" | "rat"
+}
+
+data Plan {
+  rooms: List<Map<Spot, Char>> = [],
+  legends: List<OwnLegend> = [],  // one for each room
+  joins: List<Join> = [],
+  patterns: List<Text> = [],
+}
 
 const steps: List<Spot> = [(0, -1), (1, 0), (0, 1), (-1, 0)]
 
@@ -28,7 +43,7 @@ fn random_room(edit rng: random.Rng) -> Map<Spot, Char> {
   for y in 0..height {
     for x in 0..width {
       is_inside = 0 < x < width - 1 and 0 < y < height - 1
-      var glyph = if is_inside { pick(edit rng, "...g") } else { '#' }
+      var glyph = if is_inside { pick(edit rng, "....gr") } else { '#' }
       if is_ragged and (x, y) != (1, 1) and rng.below(3) == 0 { glyph = pick(edit rng, "   #.") }
       if glyph != ' ' { room[(left + x, top + y)] = glyph }
     }
@@ -57,9 +72,12 @@ fn corners(spots: [Spot]) -> (Spot, Spot) {
 }
 
 fn random_plan(seed: u64) -> Plan {
-  var rng = random.new(seed), plan = Plan { rooms: [], joins: [], patterns: [] }
+  var rng = random.new(seed), plan = Plan {}
   count = 1 + rng.below(6)
-  for _ in 0..count { plan.rooms.push(random_room(edit rng)) }
+  for _ in 0..count {
+    plan.rooms.push(random_room(edit rng))
+    plan.legends.push(OwnLegend.all[rng.below(OwnLegend.all.size)])
+  }
 
   // Each room is joined to an earlier one, and any further doors make loops.
   for n in 1..count + rng.below(3) {
@@ -90,32 +108,74 @@ fn random_plan(seed: u64) -> Plan {
 
 fn tile_glyph(pattern: Int) -> Char { Char("0123456789mnopqrstuvw"[pattern]) }
 
-fn Plan.text(self) -> Text {
-  var text = "legend\nwall #\nfloor .\ncreature g goblin\n"
-  for join in @joins { text.add("door {join.letter} {join.letter}\n") }
-  for i, p in @patterns {
-    text.add("tile t{i} {tile_glyph(i)}\n|{p[..3]}\n|{p[3..6]}\n|{p[6..]}\n")
+// For these letters, the shared legend has the wrong door, and the rooms have the right one.
+fn is_overridden(letter: Char) -> Bool { Int(letter) % 2 == 0 }
+
+fn Plan.legend_sections(self) -> List<Text> {
+  var sections: List<Text> = [
+    "legend\nwall #\nfloor .\n",
+    "legend\ncreature g goblin\ncreature r rat\n",
+  ]
+  for join in @joins {
+    name = if is_overridden(join.letter) { "wrong" } else { "{join.letter}" }
+    sections.push("legend\ndoor {join.letter} {name}\n")
   }
 
-  for i, room in @rooms {
-    text.add("room r{i}\n")
+  sections
+}
 
-    // Every other room ends with an empty row.
-    (_, (right, bottom)) = corners(room.keys())
-    for y in 0..=bottom + i % 2 {
-      row = List.filled_by(right + 1, x => "{room.get((x, y)) else ' '}").join("")
-      text.add("|{row}\n")
-    }
+fn Plan.tile_section(self, i: Int) -> Text {
+  p = @patterns[i]
+  "tile t{i} {tile_glyph(i)}\n|{p[..3]}\n|{p[3..6]}\n|{p[6..]}\n"
+}
+
+fn Plan.room_section(self, i: Int) -> Text {
+  var text = "room r{i}\n{@legends[i].entries}"
+  for join in @joins {
+    if is_overridden(join.letter) { text.add("door {join.letter} {join.letter}\n") }
+  }
+
+  // Every other room ends with an empty row.
+  room = @rooms[i]
+  (_, (right, bottom)) = corners(room.keys())
+  for y in 0..=bottom + i % 2 {
+    row = List.filled_by(right + 1, x => "{room.get((x, y)) else ' '}").join("")
+    text.add("|{row}\n")
   }
 
   text
+}
+
+// Mixes the three kinds of section, keeping each kind in its order, and cuts them into files.
+fn Plan.files(self, seed: u64) -> List<level.File> {
+  var rng = random.new(seed)
+  var piles = [
+    @legend_sections(),
+    List.filled_by(@patterns.size, i => @tile_section(i)),
+    List.filled_by(@rooms.size, i => @room_section(i)),
+  ]
+
+  var turns = List<Int>()
+  for i, pile in piles { turns.grow_by(pile.size, i) }
+  rng.shuffle(edit turns)
+  var files = List<level.File>()
+  for turn in turns {
+    // The names are random, so that sorting them wouldn't give their order.
+    if files.is_empty() or rng.below(10) == 0 {
+      files.push(level.File { name: "f{rng.below(1000)}", text: "" })
+    }
+
+    files[files.size - 1].text.add(piles[turn].remove(0))
+  }
+
+  files
 }
 
 fn kind(glyph: Char?) -> Char {
   match glyph else ' ' {
     ' ' => '_'
     '#' => '#'
-    '.' | 'g' => '.'
+    '.' | 'g' | 'r' => '.'
     else => '+'
   }
 }
@@ -168,7 +228,7 @@ fn best_pattern(patterns: [Text], owners: [Map<Spot, Char>], x: Int, y: Int) -> 
 
 data RoomLine is Json { name: Text, x: Int, y: Int, width: Int, height: Int }
 data DoorLine is Json { name: Text, room: Text, x: Int, y: Int, facing: Text }
-data CreatureLine is Json { room: Text, x: Int, y: Int }
+data CreatureLine is Json { name: Text, room: Text, x: Int, y: Int }
 
 data MapFile is Json {
   width: Int = 0,
@@ -248,7 +308,10 @@ fn listed(plan: Plan, placed: [Map<Spot, Char>]) -> Picture {
     })
 
     for (x, y), glyph in squares {
-      if glyph == 'g' { picture.creatures.push(CreatureLine { room, x, y }) }
+      if plan.legends[i].creature(glyph) is some(name) {
+        picture.creatures.push(CreatureLine { name, room, x, y })
+      }
+
       join = plan.joins.first_where(each_join => each_join.letter == glyph) else continue
       step = if join.a == i { join.step } else { (-join.step.0, -join.step.1) }
       picture.map.doors.push(DoorLine { name: "{glyph}", room, x, y, facing: compass(step) })
@@ -258,12 +321,21 @@ fn listed(plan: Plan, placed: [Map<Spot, Char>]) -> Picture {
   picture
 }
 
+fn OwnLegend.creature(self, glyph: Char) -> Str? {
+  match glyph {
+    '.' => @dot
+    'g' => @g
+    'r' => @r
+    else => none
+  }
+}
+
 fn compass(step: Spot) -> Str {
   ["north", "east", "south", "west"][steps.find(step) else panic("it's one of the four steps")]
 }
 
-fn compiled(text: Str) -> Picture {
-  built = world.compile(level.read_level([level.File { name: "a", text }]))
+fn compiled(files: [level.File]) -> Picture {
+  built = world.compile(level.read_level(files))
   Picture {
     preview: helpers.written(built, output.write_preview),
     map: json.decode<MapFile>(helpers.written(built, output.write_map)),
@@ -271,8 +343,8 @@ fn compiled(text: Str) -> Picture {
   }
 }
 
-fn refusal_of(text: Str) -> Text {
-  _ = compiled(text) catch syntax.Refusal(refusal) { return refusal.message }
+fn refusal_of(files: [level.File]) -> Text {
+  _ = compiled(files) catch syntax.Refusal(refusal) { return refusal.message }
   "accepted"
 }
 
@@ -291,22 +363,22 @@ test "the compiler agrees with the model" {
   var seen = Map<Text, Int>()
   for seed in 0..6000 {
     plan = random_plan(u64(seed))
-    text = plan.text()
+    files = plan.files(u64(seed))
     match modeled(plan) {
       :apart => {
-        expect refusal_of(text).starts_with("no doors lead")
+        expect refusal_of(files).starts_with("no doors lead")
         seen.increment("apart")
       }
       :open_loop => {
-        expect_an_open_loop(plan, refusal_of(text))
+        expect_an_open_loop(plan, refusal_of(files))
         seen.increment("open loop")
       }
       :collision => {
-        expect refusal_of(text).contains("lands on")
+        expect refusal_of(files).contains("lands on")
         seen.increment("collision")
       }
       :built(picture, shares_a_wall) => {
-        expect compiled(text) == picture
+        expect compiled(files) == picture
         seen.increment(if shares_a_wall { "shared wall" } else { "built" })
         if plan.joins.size >= plan.rooms.size { seen.increment("closed loop") }
       }
@@ -322,8 +394,8 @@ test "a damaged level is compiled or refused, and never panics" (
   position: u16,
   new: Char?,
 ) {
-  var chars = random_plan(seed).text().char_list()
+  var chars = random_plan(seed).files(seed).map(file => file.text).join("").char_list()
   index = chars.size - 1 - Int(position) % chars.size
   if new is some(c) { chars[index] = c } else { chars.truncate(index) }
-  _ = refusal_of(chars.map(c => "{c}").join(""))
+  _ = refusal_of([level.File { name: "a", text: chars.map(c => "{c}").join("") }])
 }
