@@ -100,7 +100,7 @@ Proved, for any rooms and patterns once they've been read:
 Only tested:
 - Reading the files, which includes the way each door faces, and finding a wall's neighbors.
 - Which doors a refused loop names, and turning the compiled world into the three files. These and the
-  neighbors are compared with a plain model on 6,000 random levels.
+  neighbors are compared with a plain model on 8,000 random levels.
 - That a level's own files aren't overwritten, that a full disk leaves the old output, and that two runs
   at once don't mix their files.
 - Size. 10,000 rooms (1.4 million squares) take under a second. Memory is about 180 bytes a drawn square.

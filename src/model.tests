@@ -27,6 +27,7 @@ data Plan {
   legends: List<OwnLegend> = [],  // one for each room
   joins: List<Join> = [],
   patterns: List<Text> = [],
+  spoiled: Char? = none,  // a door that isn't one of a proper pair
 }
 
 const steps: List<Spot> = [(0, -1), (1, 0), (0, 1), (-1, 0)]
@@ -102,8 +103,28 @@ fn random_plan(seed: u64) -> Plan {
     plan.patterns.push(pattern)
   }
 
-  plan.patterns.insert(rng.below(20), "????#????")
+  if rng.below(8) > 0 { plan.patterns.insert(rng.below(20), "????#????") }
+  if rng.below(8) == 0 { plan.spoil_a_door(edit rng) }
   plan
+}
+
+// Draws a third door, a lone one, or two that can't meet.
+fn Plan.spoil_a_door(edit self, edit rng: random.Rng) {
+  letter = if rng.below(3) == 0 and @joins.size > 0 {
+    @joins[rng.below(@joins.size)].letter
+  } else {
+    'Y'
+  }
+
+  var drawn = List<(Int, Spot)>()
+  for _ in 0..=rng.below(2) {
+    (room, step) = (rng.below(@rooms.size), steps[rng.below(4)])
+    if drawn is [(first_room, (dx, dy))] and first_room != room and step == (-dx, -dy) { continue }
+    at = doorway(edit rng, @rooms[room], step) else continue
+    @rooms[room][at] = letter
+    @spoiled = letter
+    drawn.push((room, step))
+  }
 }
 
 fn tile_glyph(pattern: Int) -> Char { Char("0123456789mnopqrstuvw"[pattern]) }
@@ -113,7 +134,7 @@ fn is_overridden(letter: Char) -> Bool { Int(letter) % 2 == 0 }
 
 fn Plan.legend_sections(self) -> List<Text> {
   var sections: List<Text> = [
-    "legend\nwall #\nfloor .\n",
+    "legend\nwall #\nfloor .\ndoor Y Y\n",
     "legend\ncreature g goblin\ncreature r rat\n",
   ]
   for join in @joins {
@@ -210,7 +231,7 @@ fn place(joins: [Join], start: Int) -> Map<Int, Spot>? {
 }
 
 // The position of the pattern for a wall, given the rooms that draw it.
-fn best_pattern(patterns: [Text], owners: [Map<Spot, Char>], x: Int, y: Int) -> Int {
+fn best_pattern(patterns: [Text], owners: [Map<Spot, Char>], x: Int, y: Int) -> Int? {
   around = List.filled_by(
     9,
     i => kind(owners.filter_map(room => copy room.get((x + i % 3 - 1, y + i / 3 - 1))).first()),
@@ -223,7 +244,7 @@ fn best_pattern(patterns: [Text], owners: [Map<Spot, Char>], x: Int, y: Int) -> 
     }
   }
 
-  ranked.sorted()[0].1
+  (try ranked.min()).1
 }
 
 data RoomLine is Json { name: Text, x: Int, y: Int, width: Int, height: Int }
@@ -242,9 +263,16 @@ data MapFile is Json {
 // All that's in the three files.
 data Picture { preview: Text = "", map: MapFile = MapFile {}, creatures: List<CreatureLine> = [] }
 
-type Outcome = apart | open_loop | collision | built(Picture, shares_a_wall: Bool)
+type Outcome =
+  | unpaired(Char)
+  | apart(room: Int)
+  | open_loop
+  | collision
+  | no_pattern
+  | built(Picture, shares_a_wall: Bool)
 
 fn modeled(plan: Plan) -> Outcome {
+  if plan.spoiled is some(letter) { return :unpaired(letter) }
   var reached = Set.of([0])
   for _ in plan.rooms {
     for join in plan.joins {
@@ -252,12 +280,15 @@ fn modeled(plan: Plan) -> Outcome {
     }
   }
 
-  if reached.size < plan.rooms.size { return :apart }
+  for room in 0..plan.rooms.size {
+    if not reached.has(room) { return :apart(room) }
+  }
+
   origins = place(plan.joins, 0) else return :open_loop
   unshifted = List.filled_by(plan.rooms.size, i => moved(plan.rooms[i], origins[i]))
   ((left, top), (right, bottom)) = corners(unshifted.flat_map(room => room.keys()))
   placed = unshifted.map(room => moved(room, (-left, -top)))
-  var picture = listed(plan, placed), shares_a_wall = false
+  var picture = listed(plan, placed), shares_a_wall = false, lacks_a_pattern = false
   picture.map.width = right - left + 1
   picture.map.height = bottom - top + 1
   for y in 0..picture.map.height {
@@ -268,7 +299,11 @@ fn modeled(plan: Plan) -> Outcome {
       if owners.size > 1 { shares_a_wall = true }
       glyph = if owners.is_empty() { ' ' } else { owners[0][(x, y)] }
       if glyph == '#' {
-        pattern = best_pattern(plan.patterns, owners, x, y)
+        pattern = best_pattern(plan.patterns, owners, x, y) else {
+          lacks_a_pattern = true
+          continue
+        }
+
         line.push_char(tile_glyph(pattern))
         row.push(3 + pattern)
       } else {
@@ -285,7 +320,7 @@ fn modeled(plan: Plan) -> Outcome {
     picture.map.rows.push(row)
   }
 
-  :built(picture, shares_a_wall)
+  if lacks_a_pattern { :no_pattern } else { :built(picture, shares_a_wall) }
 }
 
 fn moved(room: Map<Spot, Char>, by: Spot) -> Map<Spot, Char> {
@@ -348,25 +383,50 @@ fn refusal_of(files: [level.File]) -> Text {
   "accepted"
 }
 
-// The named doors can't all be lined up, but they can if any one of them is left out.
+// The room that these doors lead to, or none if one of them isn't in the room that it's tried in.
+fn walk(joins: [Join], start: Int) -> Int? {
+  var room = start
+  for join in joins {
+    if room != join.a and room != join.b { return none }
+    room = if room == join.a { join.b } else { join.a }
+  }
+
+  room
+}
+
+// The named doors are in the order that you'd walk through them, back to where you began. They
+// can't all be lined up, but they can if any one of them is left out.
 fn expect_an_open_loop(plan: Plan, message: Str) {
   names = message.lines()[0].trim_prefix("the loop through doors ").trim_suffix(" can't close")
-  named = plan.joins.filter(join => names.contains("{join.letter}"))
+  named = names.split(',').map(name => {
+    copy plan.joins.first_where(join => "{join.letter}" == name.trim()) else panic("no such door")
+  })
+
+  expect [named[0].a, named[0].b].any(start => walk(named, start) == start)
   expect named.size >= 2 and place(named, named[0].a) is none
   for left_out in named {
     expect place(named.filter(join => join != left_out), left_out.a) is not none
   }
 }
 
+const door_faults: List<Text> = ["nowhere", "a third time", "already in this room", "has to face"]
+
 test "the compiler agrees with the model" {
   set_time_limit(120s)
   var seen = Map<Text, Int>()
-  for seed in 0..6000 {
+  for seed in 0..8000 {
     plan = random_plan(u64(seed))
     files = plan.files(u64(seed))
     match modeled(plan) {
-      :apart => {
-        expect refusal_of(files).starts_with("no doors lead")
+      :unpaired(letter) => {
+        message = refusal_of(files)
+        expect message.starts_with("door {letter} ")
+        seen.increment(
+          door_faults.first_where(fault => message.contains(fault)) else panic("{message}")
+        )
+      }
+      :apart(room) => {
+        expect refusal_of(files) == "no doors lead from room r0 to room r{room}"
         seen.increment("apart")
       }
       :open_loop => {
@@ -377,6 +437,10 @@ test "the compiler agrees with the model" {
         expect refusal_of(files).contains("lands on")
         seen.increment("collision")
       }
+      :no_pattern => {
+        expect refusal_of(files).starts_with("no pattern matches")
+        seen.increment("no pattern")
+      }
       :built(picture, shares_a_wall) => {
         expect compiled(files) == picture
         seen.increment(if shares_a_wall { "shared wall" } else { "built" })
@@ -385,7 +449,7 @@ test "the compiler agrees with the model" {
     }
   }
 
-  expect seen.size == 6 and seen.all((_, count) => count >= 10)
+  expect seen.size == 11 and seen.all((_, count) => count >= 10)
 }
 
 // Changes one character of a valid level, or cuts the level off there.
