@@ -5,6 +5,15 @@ pub data Point { x: Int, y: Int }
 pub fn Point.plus(self, other: Point) -> Point { Point { x: @x + other.x, y: @y + other.y } }
 pub fn Point.minus(self, other: Point) -> Point { Point { x: @x - other.x, y: @y - other.y } }
 
+// A claim's numbers have no limit, so they may not fit in a Point.
+pub spec fn get_at<T: Copy>(map: Map<Point, T>, x: Int, y: Int) -> T? {
+  if Int.min_value() <= x <= Int.max_value() and Int.min_value() <= y <= Int.max_value() {
+    map.get(Point { x, y })
+  } else {
+    none
+  }
+}
+
 // What a square is. A creature stands on a floor.
 pub type Kind = empty | wall | floor | door
 

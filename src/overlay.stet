@@ -1,5 +1,5 @@
 // Lays the rooms' drawings over one another.
-import ./grid { Neighbors, Point }
+import ./grid { Neighbors, Point, get_at }
 import ./rooms { Room, Square }
 import ./syntax { Refusal }
 
@@ -31,14 +31,6 @@ spec fn shows(cells: Cells, room: Int, origin: Point, at: Point, square: Square)
   cell = get_at(cells, origin.x + at.x, origin.y + at.y) else return false
   cell.square.kind == square.kind
     and (square.kind is :wall or (cell.room == room and cell.square == square))
-}
-
-spec fn get_at<T: Copy>(map: Map<Point, T>, x: Int, y: Int) -> T? {
-  if Int.min_value() <= x <= Int.max_value() and Int.min_value() <= y <= Int.max_value() {
-    map.get(Point { x, y })
-  } else {
-    none
-  }
 }
 
 pub spec fn shows_all(cells: Cells, rooms: [Room], origins: [Point], count: Int) -> Bool {

@@ -1,6 +1,6 @@
 // Reads a room's drawing with its legend.
 import ./grid { Kind, Neighbors, Point, Side }
-import ./syntax { Entry, Meaning, Section, Source }
+import ./syntax { Entry, Meaning, Row, Section, Source }
 
 pub type Legend { entries: Map<Char, Entry> }
 
@@ -19,17 +19,50 @@ pub data Square { kind: Kind, glyph: Char }
 pub data Creature { name: Text, at: Point }
 pub data Door { name: Text, at: Point, facing: Side, source: Source }
 
-// Its points are those of the drawing, where (0, 0) is just after the first row's bar.
-pub data Room {
-  name: Text,
-  source: Source,
-  squares: Map<Point, Square> = Map(),  // all but the empty ones
-  creatures: List<Creature> = [],
-  doors: List<Door> = [],
-  row_sources: List<Source> = [],
+// All but the empty squares of a drawing, where (0, 0) is just after the first row's bar.
+pub type Squares = Map<Point, Square>
+
+pub type Room {
+  pub readonly name: Text,
+  pub readonly source: Source,
+  pub readonly squares: Squares,
+  pub readonly creatures: List<Creature>,
+  pub readonly doors: List<Door>,
+  row_sources: List<Source>,
+}
+  // Each door square is listed once, with the way that it faces, and no other square is.
+  claim every door in @doors { kind_in(@squares, door.at.x, door.at.y) is :door }
+  claim every door in @doors { faces(@squares, door.at, door.facing) }
+  claim every at, square in @squares {
+    if square.kind is :door {
+      any door in @doors { door.at == at }
+    }
+  }
+  claim every j in 0..@doors.size {
+    every i in 0..j { is_before(@doors[i].at, @doors[j].at) }
+  }
+  // Each creature has a floor square to itself.
+  claim every creature in @creatures { kind_in(@squares, creature.at.x, creature.at.y) is :floor }
+  claim every j in 0..@creatures.size {
+    every i in 0..j { is_before(@creatures[i].at, @creatures[j].at) }
+  }
+
+pub spec fn kind_in(squares: Squares, x: Int, y: Int) -> Kind {
+  grid.get_at(squares, x, y)?.kind else :empty
 }
 
-pub fn Room.kind_at(self, at: Point) -> Kind { @squares.get(at)?.kind else :empty }
+// A door faces out of its room: it has floor behind it, and nothing in front.
+spec fn faces(squares: Squares, at: Point, side: Side) -> Bool {
+  kind_in(squares, at.x + side.step.x, at.y + side.step.y) is :empty
+    and kind_in(squares, at.x - side.step.x, at.y - side.step.y) is :floor
+}
+
+// In reading order.
+spec fn is_before(a: Point, b: Point) -> Bool { a.y < b.y or (a.y == b.y and a.x < b.x) }
+
+fn kind_at(squares: Squares, at: Point) -> Kind { squares.get(at)?.kind else :empty }
+
+pub fn Room.kind_at(self, at: Point) -> Kind { kind_at(@squares, at) }
 
 pub fn Room.neighbors(self, at: Point) -> Neighbors {
   var neighbors = [Kind.empty; 8]
@@ -43,28 +76,67 @@ pub fn Room.source_of(self, at: Point) -> Source { @row_sources[at.y].moved_righ
 pub fn read_room(name: Str, section: Section, shared: Legend) -> Room {
   var own = Legend.new()
   own.add_all(section.entries)
-  var room = Room { name, source: section.source, row_sources: section.rows.map(row => row.source) }
-  var doors = List<(Text, Point)>()
-  for y, row in section.rows {
+  Drawing { squares, creatures, doorways } = take read_drawing(section.rows, own, shared)
+  if squares.is_empty() { fail section.source.refusal("room {name} has no drawing") }
+  row_sources = section.rows.map(row => row.source)
+  doors = doorways.map(doorway => read_door(squares, doorway))
+  Room { name, source: section.source, squares, creatures, doors, row_sources }
+}
+
+// A door, before we know which way it faces.
+data Doorway { name: Text, at: Point, source: Source }
+
+data Drawing {
+  squares: Squares = Map(),
+  creatures: List<Creature> = [],
+  doorways: List<Doorway> = [],
+}
+
+spec fn Drawing.is_consistent(self) -> Bool {
+  (every doorway in @doorways { @squares.get(doorway.at)?.kind == :door })
+    and (every at, square in @squares {
+      if square.kind is :door {
+        any doorway in @doorways { doorway.at == at }
+      }
+    })
+    and (every j in 0..@doorways.size {
+      every i in 0..j { is_before(@doorways[i].at, @doorways[j].at) }
+    })
+    and (every creature in @creatures { @squares.get(creature.at)?.kind == :floor })
+    and (every j in 0..@creatures.size {
+      every i in 0..j { is_before(@creatures[i].at, @creatures[j].at) }
+    })
+}
+
+fn read_drawing(rows: [Row], own: Legend, shared: Legend) -> Drawing {
+  claim if succeeds { result.is_consistent() }
+
+  var drawing = Drawing {}
+  for y, row in rows {
+    invariant drawing.is_consistent()
+    invariant every at, _ in drawing.squares { at.y < y }
+
     for x, glyph in row.glyphs {
+      invariant drawing.is_consistent()
+      invariant every at, _ in drawing.squares { is_before(at, Point { x, y }) }
+
       if glyph == ' ' { continue }
       at = Point { x, y }
       entry = own.entries.get(glyph)
         else shared.entries.get(glyph)
-        else fail room.source_of(at).refusal("{describe(glyph)} isn't in the legend")
+        else fail row.source.moved_right(x).refusal("{describe(glyph)} isn't in the legend")
 
-      room.squares[at] = Square { kind: kind_of(entry.meaning), glyph }
+      drawing.squares[at] = Square { kind: kind_of(entry.meaning), glyph }
       match entry.meaning {
-        :creature(creature) => room.creatures.push(Creature { name: creature, at })
-        :door(door) => doors.push((door, at))
+        :creature(name) => drawing.creatures.push(Creature { name, at })
+        :door(name) =>
+          drawing.doorways.push(Doorway { name, at, source: row.source.moved_right(x) })
         :wall | :floor => {}
       }
     }
   }
 
-  if room.squares.is_empty() { fail section.source.refusal("room {name} has no drawing") }
-  room.doors = doors.map(((door, at)) => room.read_door(door, at))
-  room
+  drawing
 }
 
 table kind_of(meaning: Meaning) -> Kind {
@@ -78,14 +150,21 @@ fn describe(glyph: Char) -> Text {
   if syntax.is_glyph(glyph) { "`{glyph}`" } else { "U+{Int(glyph).hex(4).upper_ascii()}" }
 }
 
-// A door faces out of its room: it has floor behind it, and nothing in front.
-fn Room.opens_to(self, at: Point, side: Side) -> Bool {
-  @kind_at(at.plus(side.step)) is :empty and @kind_at(at.minus(side.step)) is :floor
+fn opens_to(squares: Squares, at: Point, side: Side) -> Bool {
+  kind_at(squares, at.plus(side.step)) is :empty and kind_at(squares, at.minus(side.step)) is :floor
 }
 
-fn Room.read_door(self, name: Str, at: Point) -> Door {
-  source = @source_of(at)
-  match Side.all.filter(side => @opens_to(at, side)) {
+fn read_door(squares: Squares, doorway: Doorway) -> Door {
+  // A door is accepted just if there's one way for it to face.
+  claim succeeds == (Side.all.count(side => faces(squares, doorway.at, side)) == 1)
+  claim if succeeds {
+    result.name == doorway.name
+      and result.at == doorway.at
+      and faces(squares, result.at, result.facing)
+  }
+
+  Doorway { name, at, source } = doorway
+  match Side.all.filter(side => opens_to(squares, at, side)) {
     [facing] => Door { name, at, facing, source }
     [] => fail source.refusal(
       "door {name} needs floor on one side and nothing on the opposite side"
