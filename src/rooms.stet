@@ -6,8 +6,32 @@ pub type Legend { entries: Map<Char, Entry> }
 
 pub fn Legend.new() -> Legend { Legend { entries: Map() } }
 
+pub spec fn Legend.meaning(self, glyph: Char) -> Meaning? { @entries.get(glyph)?.meaning }
+
+// What the first of the entries for this character says.
+spec fn listed_meaning(entries: [Entry], glyph: Char) -> Meaning? {
+  entries[try entries.find_where(entry => entry.glyph == glyph)].meaning
+}
+
 pub fn Legend.add_all(edit self, entries: [Entry]) {
-  for entry in entries {
+  claim if succeeds {
+    every glyph: Char {
+      @meaning(glyph) == ((old self).meaning(glyph) else listed_meaning(entries, glyph))
+    }
+  }
+
+  // No entry is overruled by another.
+  claim if succeeds {
+    every entry in entries { @meaning(entry.glyph) == entry.meaning }
+  }
+
+  for done, entry in entries {
+    invariant every glyph: Char {
+      @meaning(glyph) == ((old self).meaning(glyph) else listed_meaning(entries[..done], glyph))
+    }
+
+    invariant every i in 0..done { @meaning(entries[i].glyph) == entries[i].meaning }
+
     earlier = @entries.get_or_insert(entry.glyph, entry)
     if earlier.meaning != entry.meaning {
       fail entry.source.refusal("`{entry.glyph}` has another meaning at {earlier.source.text()}")
@@ -72,11 +96,47 @@ pub fn Room.neighbors(self, at: Point) -> Neighbors {
 
 pub fn Room.source_of(self, at: Point) -> Source { @row_sources[at.y].moved_right(at.x) }
 
+spec fn glyph_at(rows: [Row], at: Point) -> Char {
+  if 0 <= at.y < rows.size and 0 <= at.x < rows[at.y].glyphs.size {
+    rows[at.y].glyphs[at.x]
+  } else {
+    ' '
+  }
+}
+
 // The room's own entries take the place of the shared ones for the same characters.
+spec fn meaning_at(rows: [Row], own: [Entry], shared: Legend, at: Point) -> Meaning? {
+  glyph = glyph_at(rows, at)
+  if glyph == ' ' { none } else { listed_meaning(own, glyph) else shared.meaning(glyph) }
+}
+
+// Whether a room has the squares, creatures and doors that its section draws, and no others.
+pub spec fn Room.is_drawn_by(self, section: Section, shared: Legend) -> Bool {
+  opaque
+  (every at: Point {
+    glyph = glyph_at(section.rows, at)
+    match meaning_at(section.rows, section.entries, shared, at) {
+      none => glyph == ' ' and not @squares.has(at)
+      some(:wall) => @squares.get(at) == Square { kind: :wall, glyph }
+      some(:floor) => @squares.get(at) == Square { kind: :floor, glyph }
+      some(:door(_)) => @squares.get(at) == Square { kind: :door, glyph }
+      some(:creature(name)) =>
+        @squares.get(at) == Square { kind: :floor, glyph } and @creatures.has(Creature { name, at })
+    }
+  })
+    and (every creature in @creatures {
+      meaning_at(section.rows, section.entries, shared, creature.at) == :creature(creature.name)
+    })
+    and (every door in @doors {
+      meaning_at(section.rows, section.entries, shared, door.at) == :door(door.name)
+    })
+}
+
 pub fn read_room(name: Str, section: Section, shared: Legend) -> Room {
-  var own = Legend.new()
-  own.add_all(section.entries)
-  Drawing { squares, creatures, doorways } = take read_drawing(section.rows, own, shared)
+  claim if succeeds { result.name == name and result.is_drawn_by(section, shared) }
+
+  Drawing { squares, creatures, doorways } =
+    take read_drawing(section.rows, section.entries, shared)
   if squares.is_empty() { fail section.source.refusal("room {name} has no drawing") }
   row_sources = section.rows.map(row => row.source)
   doors = doorways.map(doorway => read_door(squares, doorway))
@@ -108,17 +168,43 @@ spec fn Drawing.is_consistent(self) -> Bool {
     })
 }
 
-fn read_drawing(rows: [Row], own: Legend, shared: Legend) -> Drawing {
-  claim if succeeds { result.is_consistent() }
+// Whether the drawing has just what the rows draw before the square at `end`.
+spec fn Drawing.follows(self, rows: [Row], own: [Entry], shared: Legend, end: Point) -> Bool {
+  (every at: Point {
+    glyph = glyph_at(rows, at)
+    if glyph == ' ' or not is_before(at, end) {
+      not @squares.has(at)
+    } else {
+      meaning_at(rows, own, shared, at) is some(meaning)
+        and @squares.get(at) == Square { kind: kind_of(meaning), glyph }
+        and if meaning is :creature(name) { @creatures.has(Creature { name, at }) }
+    }
+  })
+    and (every creature in @creatures {
+      meaning_at(rows, own, shared, creature.at) == :creature(creature.name)
+    })
+    and (every doorway in @doorways {
+      meaning_at(rows, own, shared, doorway.at) == :door(doorway.name)
+    })
+}
 
-  var drawing = Drawing {}
+fn read_drawing(rows: [Row], entries: [Entry], shared: Legend) -> Drawing {
+  claim if succeeds { result.is_consistent() }
+  claim if succeeds {
+    result.follows(rows, entries, shared, Point { x: 0, y: rows.size })
+  }
+
+  var own = Legend.new(), drawing = Drawing {}
+  own.add_all(entries)
   for y, row in rows {
     invariant drawing.is_consistent()
     invariant every at, _ in drawing.squares { at.y < y }
+    invariant drawing.follows(rows, entries, shared, Point { x: 0, y })
 
     for x, glyph in row.glyphs {
       invariant drawing.is_consistent()
       invariant every at, _ in drawing.squares { is_before(at, Point { x, y }) }
+      invariant drawing.follows(rows, entries, shared, Point { x, y })
 
       if glyph == ' ' { continue }
       at = Point { x, y }
