@@ -2,7 +2,7 @@
 import ./grid
 import ./patterns { Condition, Pattern }
 import ./rooms { Legend, Room }
-import ./syntax { Refusal, Section, Source }
+import ./syntax { Refusal, Row, Section, Source }
 
 pub data File { name: Text, text: Text }
 pub data Level { rooms: List<Room>, patterns: List<Pattern> }
@@ -13,15 +13,58 @@ pub const plain_tiles: List<Text> = ["empty", "floor", "door"]
 pub fn read_level(files: [File]) -> Level {
   var sections = List<Section>()
   for file in files { sections.append(syntax.parse(file.name, file.text)) }
+  gather(sections, shared_legend(sections))
+}
 
-  // A legend covers every room, even one that comes before it.
+// A legend covers every room, even one that comes before it.
+fn shared_legend(sections: [Section]) -> Legend {
+  claim if succeeds { result.is_listed_in(sections) }
+
   var legend = Legend.new()
-  for section in sections {
+  for done, section in sections {
+    invariant legend.is_listed_in(sections[..done])
+
     if section.heading is :legend { legend.add_all(section.entries) }
   }
 
+  legend
+}
+
+// Whether the rooms are those of the sections, in the same order.
+spec fn has_rooms_of(level: Level, sections: [Section], legend: Legend) -> Bool {
+  written = sections.filter(section => section.heading is :room(_))
+  level.rooms.size == written.size and every i, room in level.rooms {
+    written[i].heading == :room(room.name) and room.is_drawn_by(written[i], legend)
+  }
+}
+
+// Whether the patterns are those of the sections, in the same order, which is what settles a tie.
+spec fn has_patterns_of(level: Level, sections: [Section]) -> Bool {
+  written = sections.filter(section => section.heading is :tile(_, _))
+  level.patterns.size == written.size and every i, pattern in level.patterns {
+    written[i].heading == :tile(pattern.tile, pattern.glyph)
+      and is_spelled(pattern, written[i].rows)
+  }
+}
+
+// Whether each condition is the symbol that's drawn where its neighbor would be.
+spec fn is_spelled(pattern: Pattern, rows: [Row]) -> Bool {
+  opaque
+  rows.size == 3 and every i, offset in grid.neighbor_offsets {
+    rows[1 + offset.y].glyphs.get(1 + offset.x) == pattern.conditions[i].symbol
+  }
+}
+
+fn gather(sections: [Section], legend: Legend) -> Level {
+  claim if succeeds {
+    has_rooms_of(result, sections, legend) and has_patterns_of(result, sections)
+  }
+
   var level = Level { rooms: [], patterns: [] }, room_sources = Map<Text, Source>()
-  for section in sections {
+  for done, section in sections {
+    invariant has_rooms_of(level, sections[..done], legend)
+    invariant has_patterns_of(level, sections[..done])
+
     match section.heading {
       :legend => {}
       :tile(name, glyph) => level.patterns.push(read_pattern(name, glyph, section))
@@ -44,6 +87,10 @@ pub fn read_level(files: [File]) -> Level {
 }
 
 fn read_pattern(tile: Str, glyph: Char, section: Section) -> Pattern {
+  claim if succeeds {
+    result.tile == tile and result.glyph == glyph and is_spelled(result, section.rows)
+  }
+
   rows = section.rows
   if plain_tiles.has(tile) {
     fail section.source.refusal("a wall's tile can't be called {tile}, since that name is taken")

@@ -8,6 +8,20 @@ pub fn Legend.new() -> Legend { Legend { entries: Map() } }
 
 pub spec fn Legend.meaning(self, glyph: Char) -> Meaning? { @entries.get(glyph)?.meaning }
 
+// Whether it has all the entries of the `legend` sections, and no others.
+pub spec fn Legend.is_listed_in(self, sections: [Section]) -> Bool {
+  (every section in sections {
+    if section.heading is :legend {
+      every entry in section.entries { @meaning(entry.glyph) == entry.meaning }
+    }
+  })
+    and every glyph: Char {
+      @meaning(glyph) is none or any section in sections {
+        section.heading is :legend and listed_meaning(section.entries, glyph) is not none
+      }
+    }
+}
+
 // What the first of the entries for this character says.
 spec fn listed_meaning(entries: [Entry], glyph: Char) -> Meaning? {
   entries[try entries.find_where(entry => entry.glyph == glyph)].meaning
