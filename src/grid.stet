@@ -31,6 +31,14 @@ pub const neighbor_offsets: [Point; 8] = [
   Point { x: 1, y: 1 },
 ]
 
+// Claims rely on those offsets as much as the code does, so this says again what they have to be.
+pub proof fn offsets_surround_the_middle() {
+  claim every i, offset in neighbor_offsets {
+    position = if i < 4 { i } else { i + 1 }
+    offset.x == position % 3 - 1 and offset.y == position / 3 - 1
+  }
+}
+
 pub table Side | step: Point {
   north        | Point { x: 0, y: -1 }
   east         | Point { x: 1, y: 0 }
@@ -39,6 +47,8 @@ pub table Side | step: Point {
 }
 
 pub fn Side.opposite(self) -> Side {
+  claim result.step.x == -@step.x and result.step.y == -@step.y
+
   match self {
     :north => :south
     :east => :west

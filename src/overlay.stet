@@ -1,6 +1,6 @@
 // Lays the rooms' drawings over one another.
-import ./grid { Neighbors, Point, get_at }
-import ./rooms { Room, Square }
+import ./grid { Kind, Neighbors, Point, get_at }
+import ./rooms { Room, Square, kind_in }
 import ./syntax { Refusal }
 
 // A square of the world. Only a wall can be drawn by several rooms. It then belongs to the first of
@@ -51,6 +51,39 @@ pub spec fn adds_nothing(cells: Cells, rooms: [Room], origins: [Point]) -> Bool 
   }
 }
 
+// What a room shows as neighbor `i` of a place in the world. It's empty unless it draws that place.
+spec fn seen_in(room: Room, origin: Point, place: Point, i: Int) -> Kind {
+  (x, y) = (place.x - origin.x, place.y - origin.y)
+  offset = grid.neighbor_offsets.get(i) else return :empty
+  if get_at(room.squares, x, y) is none {
+    :empty
+  } else {
+    kind_in(room.squares, x + offset.x, y + offset.y)
+  }
+}
+
+// Whether these neighbors are what the first `count` rooms draw around a place. Only the rooms that
+// draw the place itself count, and a neighbor is empty only if it's empty in all of them.
+pub spec fn sees(
+  rooms: [Room],
+  origins: [Point],
+  count: Int,
+  place: Point,
+  neighbors: Neighbors,
+) -> Bool {
+  count <= rooms.size and count <= origins.size and every i in 0..8 {
+    if neighbors[i] is :empty {
+      every r in 0..count { seen_in(rooms[r], origins[r], place, i) is :empty }
+    } else {
+      any r in 0..count { seen_in(rooms[r], origins[r], place, i) == neighbors[i] }
+    }
+  }
+}
+
+pub spec fn all_see(cells: Cells, rooms: [Room], origins: [Point], count: Int) -> Bool {
+  every place, cell in cells { sees(rooms, origins, count, place, cell.neighbors) }
+}
+
 pub fn overlay(rooms: [Room], origins: [Point]) -> Cells {
   require origins.size == rooms.size
   claim succeeds == are_apart(rooms, origins)
@@ -58,10 +91,13 @@ pub fn overlay(rooms: [Room], origins: [Point]) -> Cells {
     shows_all(result, rooms, origins, rooms.size) and adds_nothing(result, rooms, origins)
   }
 
+  claim if succeeds { all_see(result, rooms, origins, rooms.size) }
+
   var cells = Cells()
   for index, room in rooms {
     invariant shows_all(cells, rooms, origins, index) and adds_nothing(cells, rooms, origins)
     invariant every _, cell in cells { cell.room < index }
+    invariant all_see(cells, rooms, origins, index)
 
     for at, square in room.squares {
       invariant shows_all(cells, rooms, origins, index) and adds_nothing(cells, rooms, origins)
@@ -78,6 +114,15 @@ pub fn overlay(rooms: [Room], origins: [Point]) -> Cells {
       }
 
       invariant every _, cell in cells { cell.room <= index }
+      invariant every place, cell in cells {
+        is_pending = any pending, _ in room.squares {
+          _rest.has(pending)
+            and origins[index].x + pending.x == place.x
+            and origins[index].y + pending.y == place.y
+        }
+
+        sees(rooms, origins, if is_pending { index } else { index + 1 }, place, cell.neighbors)
+      }
 
       place = origins[index].plus(at)
       if cells.get(place) is some(cell)
@@ -103,7 +148,9 @@ fn add_cell(edit cells: Cells, place: Point, cell: Cell) {
   claim every other: Point { other == place or cells.get(other) == (old cells).get(other) }
   claim cells.get(place) is some(now)
     and if (old cells).get(place) is some(was) {
-      now.room == was.room and now.square == was.square
+      now.room == was.room
+        and now.square == was.square
+        and now.neighbors == combined(was.neighbors, cell.neighbors)
     } else {
       now == cell
     }
@@ -114,6 +161,10 @@ fn add_cell(edit cells: Cells, place: Point, cell: Cell) {
 
 // Where both rooms draw a neighbor it's a wall in both, or else the level is refused.
 fn combined(first: Neighbors, second: Neighbors) -> Neighbors {
+  claim every i in 0..8 {
+    result[i] == if second[i] is :empty { first[i] } else { second[i] }
+  }
+
   var both = first
   for i, kind in second {
     if kind is not :empty { both[i] = kind }

@@ -103,6 +103,10 @@ fn kind_at(squares: Squares, at: Point) -> Kind { squares.get(at)?.kind else :em
 pub fn Room.kind_at(self, at: Point) -> Kind { kind_at(@squares, at) }
 
 pub fn Room.neighbors(self, at: Point) -> Neighbors {
+  claim every i, offset in grid.neighbor_offsets {
+    result[i] == kind_in(@squares, at.x + offset.x, at.y + offset.y)
+  }
+
   var neighbors = [Kind.empty; 8]
   for i, offset in grid.neighbor_offsets { neighbors[i] = @kind_at(at.plus(offset)) }
   neighbors

@@ -19,6 +19,7 @@ pub type World {
   claim overlay.are_apart(@rooms, @origins)
   claim overlay.shows_all(@cells, @rooms, @origins, @rooms.size)
   claim overlay.adds_nothing(@cells, @rooms, @origins)
+  claim overlay.all_see(@cells, @rooms, @origins, @rooms.size)
   claim are_best(@wall_patterns, @cells, @patterns)
   claim every place, _ in @cells { @area.has(place) }
 
