@@ -1,7 +1,7 @@
 // Positions the rooms by lining up their doors.
 import graph
 import ./grid { Point }
-import ./links { End, Link, Links, are_drawn, pair_doors }
+import ./links { End, Link, Links, are_drawn, are_paired, pair_doors }
 import ./rooms { Door, Room }
 import ./syntax { Refusal }
 
@@ -31,7 +31,7 @@ pub spec fn doors_meet(rooms: [Room], origins: [Point]) -> Bool {
 // Returns where each room's (0, 0) goes. The first room stays where it is.
 pub fn arrange(rooms: [Room]) -> List<Point> {
   require not rooms.is_empty()
-  claim if succeeds { doors_meet(rooms, result) }
+  claim if succeeds { are_paired(rooms) and doors_meet(rooms, result) }
 
   // A loop is only blamed if there's no way at all to line up the doors.
   claim every origins: List<Point> {

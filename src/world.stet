@@ -3,6 +3,7 @@
 import ./grid { Area, Neighbors, Point }
 import ./layout
 import ./level { Level }
+import ./links
 import ./overlay { Cells }
 import ./patterns { Pattern }
 import ./rooms { Room }
@@ -15,6 +16,7 @@ pub type World {
   pub readonly wall_patterns: Map<Point, Size>,  // positions in `patterns`
   pub readonly area: Area,
 }
+  claim links.are_paired(@rooms)
   claim layout.doors_meet(@rooms, @origins)
   claim overlay.are_apart(@rooms, @origins)
   claim overlay.shows_all(@cells, @rooms, @origins, @rooms.size)
