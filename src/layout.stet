@@ -1,7 +1,7 @@
 // Positions the rooms by lining up their doors.
 import graph
 import ./grid { Point }
-import ./links { End, Link, Links, are_drawn, are_paired, pair_doors }
+import ./links { End, Link, Links, are_drawn, are_paired, has_every_door, pair_doors }
 import ./rooms { Door, Room }
 import ./syntax { Refusal }
 
@@ -28,10 +28,36 @@ pub spec fn doors_meet(rooms: [Room], origins: [Point]) -> Bool {
   }
 }
 
+// Whether no door leads out of a group of rooms.
+spec fn is_closed(rooms: [Room], group: [Bool]) -> Bool {
+  group.size == rooms.size and every a in 0..rooms.size {
+    every b in 0..rooms.size {
+      every from in rooms[a].doors {
+        every to in rooms[b].doors {
+          if from.name == to.name and group[a] { group[b] }
+        }
+      }
+    }
+  }
+}
+
+// Whether doors lead from the first room to all the others, so that no group can shut one out.
+pub spec fn are_connected(rooms: [Room]) -> Bool {
+  opaque
+  every group: List<Bool> {
+    if is_closed(rooms, group) and group.first() == true { not group.has(false) }
+  }
+}
+
 // Returns where each room's (0, 0) goes. The first room stays where it is.
 pub fn arrange(rooms: [Room]) -> List<Point> {
   require not rooms.is_empty()
-  claim if succeeds { are_paired(rooms) and doors_meet(rooms, result) }
+  claim if succeeds {
+    are_paired(rooms) and are_connected(rooms) and doors_meet(rooms, result)
+  }
+
+  // Apart from a loop, there are just two reasons to refuse.
+  claim if are_paired(rooms) and are_connected(rooms) { never fails Refusal { .. } }
 
   // A loop is only blamed if there's no way at all to line up the doors.
   claim every origins: List<Point> {
@@ -62,10 +88,29 @@ spec fn agrees(origins: [Point], other: [Point], room: Int) -> Bool {
   origins[room].x == other[room].x - other[0].x and origins[room].y == other[room].y - other[0].y
 }
 
+// Whether the rooms on both sides of a door have been placed.
+spec fn is_followed(links: Links, is_placed: [Bool], door: Door) -> Bool {
+  links.get(door.name) is some(link)
+    and is_placed.get(link.from.room) == true
+    and is_placed.get(link.to.room) == true
+}
+
+// Whether doors lead from the first room to each one that has been placed.
+spec fn is_only_reached(rooms: [Room], is_placed: [Bool]) -> Bool {
+  is_placed.size == rooms.size and every group: List<Bool> {
+    if is_closed(rooms, group) and group.first() == true {
+      every r in 0..rooms.size {
+        if is_placed[r] { group[r] }
+      }
+    }
+  }
+}
+
 // Walks out from the first room, and places each of the others by the first door that reaches it.
 fn spread(rooms: [Room], links: Links) -> List<Point> {
   require not rooms.is_empty()
-  proved require are_drawn(rooms, links)
+  proved require are_drawn(rooms, links), has_every_door(rooms, links)
+  claim succeeds == are_connected(rooms)
 
   // The doors leave no choice, so any layout in which they meet is this one, moved as a whole.
   claim if succeeds {
@@ -81,7 +126,26 @@ fn spread(rooms: [Room], links: Links) -> List<Point> {
   is_placed[0] = true
   waiting.push_back(0)
   while waiting.pop_front() is some(room) {
-    for door in rooms[room].doors {
+    invariant is_placed.size == rooms.size and is_placed[0]
+    invariant is_only_reached(rooms, is_placed)
+    invariant every r in waiting { r < rooms.size and is_placed[r] }
+    invariant every r in 0..rooms.size {
+      if is_placed[r] and not waiting.items().has(r) {
+        every door in rooms[r].doors { is_followed(links, is_placed, door) }
+      }
+    }
+
+    for done, door in rooms[room].doors {
+      invariant is_placed.size == rooms.size and is_placed[0] and is_placed[room]
+      invariant is_only_reached(rooms, is_placed)
+      invariant every r in waiting { r < rooms.size and is_placed[r] }
+      invariant every d in 0..done { is_followed(links, is_placed, rooms[room].doors[d]) }
+      invariant every r in 0..rooms.size {
+        if r != room and is_placed[r] and not waiting.items().has(r) {
+          every other in rooms[r].doors { is_followed(links, is_placed, other) }
+        }
+      }
+
       invariant every other: List<Point> {
         if doors_meet(rooms, other) {
           every r in 0..rooms.size {
@@ -100,6 +164,8 @@ fn spread(rooms: [Room], links: Links) -> List<Point> {
     }
   }
 
+  // So no door leads to a room that's left, which is what the message says.
+  prove is_closed(rooms, is_placed)
   if is_placed.find(false) is some(apart) {
     fail rooms[apart].source.refusal(
       "no doors lead from room {rooms[0].name} to room {rooms[apart].name}"

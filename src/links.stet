@@ -27,6 +27,12 @@ pub spec fn are_drawn(rooms: [Room], links: Links) -> Bool {
   every _, link in links { is_drawn(rooms, link.from) and is_drawn(rooms, link.to) }
 }
 
+pub spec fn has_every_door(rooms: [Room], links: Links) -> Bool {
+  every index, room in rooms {
+    every door in room.doors { has_end(links, index, door) }
+  }
+}
+
 // Whether another room has a door of this name.
 spec fn has_partner(rooms: [Room], room: Int, name: Text) -> Bool {
   any other in 0..rooms.size {
@@ -59,11 +65,7 @@ pub fn pair_doors(rooms: [Room]) -> Links {
   claim if succeeds { are_drawn(rooms, result) }
 
   // No door is left out.
-  claim if succeeds {
-    every index, room in rooms {
-      every door in room.doors { has_end(result, index, door) }
-    }
-  }
+  claim if succeeds { has_every_door(rooms, result) }
 
   var links = Links(), unpaired = Map<Text, End>()
   for index, room in rooms {

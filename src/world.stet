@@ -16,7 +16,7 @@ pub type World {
   pub readonly wall_patterns: Map<Point, Size>,  // positions in `patterns`
   pub readonly area: Area,
 }
-  claim links.are_paired(@rooms)
+  claim links.are_paired(@rooms) and layout.are_connected(@rooms)
   claim layout.doors_meet(@rooms, @origins)
   claim overlay.are_apart(@rooms, @origins)
   claim overlay.shows_all(@cells, @rooms, @origins, @rooms.size)
