@@ -1,13 +1,45 @@
 // Positions the rooms by lining up their doors.
 import graph
 import ./grid { Point }
-import ./links { End, Link, Links, are_drawn, are_paired, has_every_door, pair_doors }
+import ./links { End, Link, Links, are_drawn, are_paired, has_every_door, is_drawn, pair_doors }
 import ./rooms { Door, Room }
 import ./syntax { Refusal }
 
-// A loop of rooms that can't close. Each link leads on from the room where the last one ended. If
-// all the others are lined up, the last link's far door is `gap` away from where it has to be.
-pub data OpenLoop { links: List<Link>, gap: Point }
+// A loop of rooms that can't close.
+pub type OpenLoop { pub readonly links: List<Link>, pub readonly gap: Point }
+  // Each link leads on from the room where the last one ended, and they end where they began.
+  claim @links.size >= 2 and is_walk(@links, @links[@links.size - 1].to.room)
+  // Wherever the rooms go, these doors can't all be lined up.
+  claim every origins: List<Point> { not all_meet(@links, origins) }
+  // If all the others are, the last link's far door is `gap` away from where it has to be.
+  claim every origins: List<Point> {
+    if @links.last() is some(closing) and all_meet(@links[..@links.size - 1], origins) {
+      misses_by(closing, origins, @gap)
+    }
+  }
+
+spec fn is_walk(links: [Link], start: Int) -> Bool {
+  every i, link in links {
+    link.from.room == if i == 0 { start } else { links[i - 1].to.room }
+  }
+}
+
+spec fn all_meet(links: [Link], origins: [Point]) -> Bool {
+  every link in links { misses_by(link, origins, Point { x: 0, y: 0 }) }
+}
+
+// Whether the far door is `gap` away from the square that's in front of the near one.
+spec fn misses_by(link: Link, origins: [Point], gap: Point) -> Bool {
+  from = origins.get(link.from.room) else return false
+  to = origins.get(link.to.room) else return false
+  (near, far) = (link.from.door, link.to.door)
+  from.x + near.at.x + near.facing.step.x + gap.x == to.x + far.at.x
+    and from.y + near.at.y + near.facing.step.y + gap.y == to.y + far.at.y
+}
+
+spec fn are_all_drawn(rooms: [Room], links: [Link]) -> Bool {
+  every link in links { is_drawn(rooms, link.from) and is_drawn(rooms, link.to) }
+}
 
 // Whether a step out of one door lands on the other, when their rooms are at these origins.
 spec fn leads_to(from: Door, from_origin: Point, to: Door, to_origin: Point) -> Bool {
@@ -63,6 +95,9 @@ pub fn arrange(rooms: [Room]) -> List<Point> {
   claim every origins: List<Point> {
     if doors_meet(rooms, origins) { never fails OpenLoop { .. } }
   }
+
+  // The loop's doors are the level's own.
+  claim if fails OpenLoop { links: named, .. } { are_all_drawn(rooms, named) }
 
   links = pair_doors(rooms)
   origins = spread(rooms, links)
@@ -177,29 +212,67 @@ fn spread(rooms: [Room], links: Links) -> List<Point> {
 
 // One misplaced door can break many loops, and the shortest of them is the easiest to mend.
 fn shortest_open_loop(links: [Link], origins: [Point]) -> OpenLoop {
+  claim every link in result.links { is_among(link, links) }
+
   lined_up = links.filter(link => is_lined_up(link, origins))
   edges = lined_up.map(link => (Int(link.from.room), Int(link.to.room)))
   network = graph.Network.undirected(origins.size, edges) else panic("links join the level's rooms")
   costs = List.filled(edges.size, u32(1))
   var shortest: OpenLoop? = none
   for closing in links {
+    invariant if shortest is some(open) {
+      every link in open.links { is_among(link, links) }
+    }
+
     if is_lined_up(closing, origins) { continue }
     path = network.shortest_path(closing.to.room, closing.from.room, costs) else {
       panic("the doors that placed the rooms connect them all")
     }
 
     if shortest is some(loop_so_far) and loop_so_far.links.size <= path.edges.size + 1 { continue }
-    var around = List<Link>()
-    for step, edge in path.edges {
-      link = lined_up[edge]
-      around.push(if link.from.room == path.nodes[step] { link } else { link.reversed() })
-    }
-
-    around.push(closing)
-    shortest = OpenLoop { links: around, gap: gap(closing, origins) }
+    shortest = walk_around(path.edges.map(edge => lined_up[edge]), closing, origins)
   }
 
   shortest else panic("some link isn't lined up")
+}
+
+spec fn is_among(link: Link, links: [Link]) -> Bool {
+  any other in links {
+    link == other or (link.from == other.to and link.to == other.from)
+  }
+}
+
+// Turns each link of the path to face onward, from the far side of `closing` back to its near side.
+// The graph library doesn't claim that its paths join up, so that's checked here.
+fn walk_around(path: [Link], closing: Link, origins: [Point]) -> OpenLoop {
+  proved require all_meet(path, origins), not all_meet([closing], origins)
+  claim every link in result.links { link == closing or is_among(link, path) }
+
+  start = closing.to.room
+  var around = List<Link>(), room = start
+  for link in path {
+    invariant is_walk(around, start) and room == (around.last()?.to.room else start)
+    invariant every walked in around { is_among(walked, path) }
+    invariant every other: List<Point> {
+      if not around.is_empty() and all_meet(around, other) {
+        start < other.size
+          and room < other.size
+          and start < origins.size
+          and room < origins.size
+          and other[room].x - other[start].x == origins[room].x - origins[start].x
+          and other[room].y - other[start].y == origins[room].y - origins[start].y
+      }
+    }
+
+    onward = if link.from.room == room { link } else { link.reversed() }
+    if onward.from.room != room { panic("each link of a path begins where the last one ended") }
+    room = onward.to.room
+    around.push(onward)
+  }
+
+  if room != closing.from.room { panic("the path leads back to the closing link") }
+  around.push(closing)
+  OpenLoop { links: around, gap: gap(closing, origins) }
 }
 
 pub fn OpenLoop.refusal(self, rooms: [Room]) -> Refusal {
