@@ -88,6 +88,13 @@ pub fn arrange(rooms: [Room]) -> List<Point> {
     are_paired(rooms) and are_connected(rooms) and doors_meet(rooms, result)
   }
 
+  // There's no other layout that leaves the first room where it is.
+  claim if succeeds {
+    result[0] == Point { x: 0, y: 0 } and every other: List<Point> {
+      if doors_meet(rooms, other) and other[0] == result[0] { other == result }
+    }
+  }
+
   // Apart from a loop, there are just two reasons to refuse.
   claim if are_paired(rooms) and are_connected(rooms) { never fails Refusal { .. } }
 
@@ -146,6 +153,7 @@ fn spread(rooms: [Room], links: Links) -> List<Point> {
   require not rooms.is_empty()
   proved require are_drawn(rooms, links), has_every_door(rooms, links)
   claim succeeds == are_connected(rooms)
+  claim if succeeds { result.first() == Point { x: 0, y: 0 } }
 
   // The doors leave no choice, so any layout in which they meet is this one, moved as a whole.
   claim if succeeds {

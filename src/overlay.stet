@@ -84,6 +84,27 @@ pub spec fn all_see(cells: Cells, rooms: [Room], origins: [Point], count: Int) -
   every place, cell in cells { sees(rooms, origins, count, place, cell.neighbors) }
 }
 
+pub spec fn has_wall(rooms: [Room], origins: [Point], place: Point) -> Bool {
+  origins.size == rooms.size and any r in 0..rooms.size {
+    kind_in(rooms[r].squares, place.x - origins[r].x, place.y - origins[r].y) is :wall
+  }
+}
+
+// Rooms that share a wall never disagree about what's next to it, so their order doesn't matter.
+pub proof fn neighbors_are_certain(rooms: [Room], origins: [Point]) {
+  require are_apart(rooms, origins)
+  claim every place: Point {
+    every one: Neighbors {
+      every other: Neighbors {
+        if sees(rooms, origins, rooms.size, place, one)
+            and sees(rooms, origins, rooms.size, place, other) {
+          one == other
+        }
+      }
+    }
+  }
+}
+
 pub fn overlay(rooms: [Room], origins: [Point]) -> Cells {
   require origins.size == rooms.size
   claim succeeds == are_apart(rooms, origins)

@@ -33,12 +33,47 @@ spec fn are_best(wall_patterns: Map<Point, Size>, cells: Cells, all: [Pattern]) 
   }
 }
 
+// Whether some pattern matches each wall, by what the rooms draw around it.
+spec fn has_every_tile(level: Level, origins: [Point]) -> Bool {
+  opaque
+  every place: Point {
+    every neighbors: Neighbors {
+      if overlay.has_wall(level.rooms, origins, place)
+          and overlay.sees(level.rooms, origins, level.rooms.size, place, neighbors) {
+        any pattern in level.patterns { pattern.matches(neighbors) }
+      }
+    }
+  }
+}
+
+// Whether the level breaks no rule when its rooms are at these origins. The first room never moves.
+spec fn is_valid(level: Level, origins: [Point]) -> Bool {
+  origins.first() == Point { x: 0, y: 0 }
+    and links.are_paired(level.rooms)
+    and layout.are_connected(level.rooms)
+    and layout.doors_meet(level.rooms, origins)
+    and overlay.are_apart(level.rooms, origins)
+    and has_every_tile(level, origins)
+}
+
 pub fn compile(take level: Level) -> World {
+  // The world is made of this level's rooms and patterns, in their order.
+  claim if succeeds {
+    identical(result.rooms, old level.rooms) and result.patterns == old level.patterns
+  }
+
+  // A level is refused just if there's no valid way to lay it out.
+  claim if succeeds { is_valid(old level, result.origins) }
+  claim every origins: List<Point> {
+    if is_valid(old level, origins) { succeeds }
+  }
+
   origins = layout.arrange(level.rooms) catch layout.OpenLoop(open) {
     fail open.refusal(level.rooms)
   }
 
   cells = overlay.overlay(level.rooms, origins)
+  proof overlay.neighbors_are_certain(level.rooms, origins)
   wall_patterns = choose_patterns(level, origins, cells)
   area = Area.around(cells.keys())
   World { rooms: level.rooms, patterns: level.patterns, origins, cells, wall_patterns, area }
@@ -46,6 +81,11 @@ pub fn compile(take level: Level) -> World {
 
 fn choose_patterns(level: Level, origins: [Point], cells: Cells) -> Map<Point, Size> {
   claim if succeeds { are_best(result, cells, level.patterns) }
+  claim succeeds == every _, cell in cells {
+    if cell.square.kind is :wall {
+      any pattern in level.patterns { pattern.matches(cell.neighbors) }
+    }
+  }
 
   var chosen = Map<Point, Size>()
   for place, cell in cells {
