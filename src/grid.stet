@@ -64,13 +64,24 @@ pub spec fn Area.has(self, point: Point) -> Bool {
   @left <= point.x <= @right and @top <= point.y <= @bottom
 }
 
+// Whether each of its four edges has one of the points on it.
+pub spec fn Area.is_touched_by(self, points: [Point]) -> Bool {
+  (any point in points { point.x == @left })
+    and (any point in points { point.y == @top })
+    and (any point in points { point.x == @right })
+    and (any point in points { point.y == @bottom })
+}
+
 // The smallest area that has all of the points.
 pub fn Area.around(points: [Point]) -> Area {
   require not points.is_empty()
   claim every point in points { result.has(point) }
+  claim result.is_touched_by(points)
 
   var area = Area { left: points[0].x, top: points[0].y, right: points[0].x, bottom: points[0].y }
   for point in points {
+    invariant area.is_touched_by(points)
+
     area = Area {
       left: min(area.left, point.x),
       top: min(area.top, point.y),

@@ -3,8 +3,9 @@
 // squares, which would take far more memory than its rooms do.
 import io
 import json { Json }
-import ./grid { Area, Point }
+import ./grid { Area, Kind, Point }
 import ./level
+import ./rooms { Creature, Door }
 import ./world { World }
 
 data RoomEntry is Json { name: Text, x: Int, y: Int, width: Int, height: Int }
@@ -14,6 +15,20 @@ data CreatureEntry is Json { name: Text, room: Text, x: Int, y: Int }
 // Where a point of a room's drawing is in the output.
 fn position(world: World, room: Size, at: Point) -> Point {
   world.origins[room].plus(at).minus(world.area.corner())
+}
+
+// Whether a point of a room's drawing is at (x, y) in the output.
+spec fn is_at(world: World, room: Int, at: Point, x: Int, y: Int) -> Bool {
+  world.origins.get(room) is some(origin)
+    and world.area.left + x == origin.x + at.x
+    and world.area.top + y == origin.y + at.y
+}
+
+// Whether (x, y) is on the map, and is a square of this kind.
+spec fn map_has(world: World, x: Int, y: Int, kind: Kind) -> Bool {
+  0 <= x <= world.area.right - world.area.left
+    and 0 <= y <= world.area.bottom - world.area.top
+    and grid.get_at(world.cells, world.area.left + x, world.area.top + y)?.square.kind == kind
 }
 
 // The tile that a square is drawn with, and its character in the preview.
@@ -34,16 +49,56 @@ pub fn write_preview(world: World, add: fn([u8]) fails io.Error) {
 }
 
 pub fn write_creatures(world: World, add: fn([u8]) fails io.Error) {
+  creatures = creature_entries(world)
+  write_list(creatures.size, "", add, i => json.encode(creatures[i]))
+  add("\n")
+}
+
+spec fn lists_creature(
+  entries: [CreatureEntry],
+  world: World,
+  room: Int,
+  creature: Creature,
+) -> Bool {
+  any entry in entries {
+    entry.name == creature.name
+      and world.rooms.get(room)?.name == entry.room
+      and is_at(world, room, creature.at, entry.x, entry.y)
+  }
+}
+
+fn creature_entries(world: World) -> List<CreatureEntry> {
+  claim result.size == world.rooms.sum(room => room.creatures.size)
+  claim every r, room in world.rooms {
+    every creature in room.creatures { lists_creature(result, world, r, creature) }
+  }
+
+  // No creature is off the map or inside a wall.
+  claim every entry in result { map_has(world, entry.x, entry.y, :floor) }
+
   var creatures = List<CreatureEntry>()
   for index, room in world.rooms {
-    for creature in room.creatures {
+    invariant creatures.size == world.rooms[..index].sum(earlier => earlier.creatures.size)
+    invariant every entry in creatures { map_has(world, entry.x, entry.y, :floor) }
+    invariant every r in 0..index {
+      every creature in world.rooms[r].creatures { lists_creature(creatures, world, r, creature) }
+    }
+
+    for done, creature in room.creatures {
+      invariant creatures.size == world.rooms[..index].sum(earlier => earlier.creatures.size) + done
+      invariant every entry in creatures { map_has(world, entry.x, entry.y, :floor) }
+      invariant every r in 0..index {
+        every earlier in world.rooms[r].creatures { lists_creature(creatures, world, r, earlier) }
+      }
+
+      invariant every c in 0..done { lists_creature(creatures, world, index, room.creatures[c]) }
+
       at = position(world, index, creature.at)
       creatures.push(CreatureEntry { name: creature.name, room: room.name, x: at.x, y: at.y })
     }
   }
 
-  write_list(creatures.size, "", add, i => json.encode(creatures[i]))
-  add("\n")
+  creatures
 }
 
 pub fn write_map(world: World, add: fn([u8]) fails io.Error) {
@@ -77,16 +132,57 @@ fn tile_numbers(world: World) -> Map<Text, Int> {
 }
 
 fn room_entry(world: World, index: Size) -> RoomEntry {
+  require index < world.rooms.size
+
+  // It's the smallest rectangle on the map that has all of the room's squares.
+  claim result.name == world.rooms[index].name and any area: Area {
+    (every at, _ in world.rooms[index].squares { area.has(at) })
+      and area.is_touched_by(world.rooms[index].squares.keys())
+      and is_at(world, index, Point { x: area.left, y: area.top }, result.x, result.y)
+      and result.width == area.right - area.left + 1
+      and result.height == area.bottom - area.top + 1
+  }
+
   room = world.rooms[index]
   area = Area.around(room.squares.keys())
   at = position(world, index, area.corner())
   RoomEntry { name: room.name, x: at.x, y: at.y, width: area.width(), height: area.height() }
 }
 
+spec fn lists_door(entries: [DoorEntry], world: World, room: Int, door: Door) -> Bool {
+  any entry in entries {
+    entry.name == door.name
+      and world.rooms.get(room)?.name == entry.room
+      and entry.facing == door.facing.name
+      and is_at(world, room, door.at, entry.x, entry.y)
+  }
+}
+
 fn door_entries(world: World) -> List<DoorEntry> {
+  claim result.size == world.rooms.sum(room => room.doors.size)
+  claim every r, room in world.rooms {
+    every door in room.doors { lists_door(result, world, r, door) }
+  }
+
+  claim every entry in result { map_has(world, entry.x, entry.y, :door) }
+
   var doors = List<DoorEntry>()
   for index, room in world.rooms {
-    for door in room.doors {
+    invariant doors.size == world.rooms[..index].sum(earlier => earlier.doors.size)
+    invariant every entry in doors { map_has(world, entry.x, entry.y, :door) }
+    invariant every r in 0..index {
+      every door in world.rooms[r].doors { lists_door(doors, world, r, door) }
+    }
+
+    for done, door in room.doors {
+      invariant doors.size == world.rooms[..index].sum(earlier => earlier.doors.size) + done
+      invariant every entry in doors { map_has(world, entry.x, entry.y, :door) }
+      invariant every r in 0..index {
+        every earlier in world.rooms[r].doors { lists_door(doors, world, r, earlier) }
+      }
+
+      invariant every d in 0..done { lists_door(doors, world, index, room.doors[d]) }
+
       at = position(world, index, door.at)
       doors.push(DoorEntry {
         name: door.name,

@@ -24,6 +24,7 @@ pub type World {
   claim overlay.all_see(@cells, @rooms, @origins, @rooms.size)
   claim are_best(@wall_patterns, @cells, @patterns)
   claim every place, _ in @cells { @area.has(place) }
+  claim @area.is_touched_by(@cells.keys())
 
 spec fn are_best(wall_patterns: Map<Point, Size>, cells: Cells, all: [Pattern]) -> Bool {
   every place, cell in cells {
