@@ -29,7 +29,29 @@ type Failure = refused(Refusal) | bad_input(Text) | write_failed(Text)
 claim before save(_, _) { world.compile returned _ }
 claim never uses files except [files.read, save]
 
+// What's compiled is the level that was read, and what's saved is the world that came of it.
+claim before world.compile(given) {
+  last level.read_level returned read and identical(given, read)
+}
+
+claim before save(saved, _) {
+  last world.compile returned built and identical(saved, built)
+}
+
 fn run(options: Options) {
+  // The files keep their order on the command line, since that settles a tie between patterns.
+  claim before level.read_level(given) {
+    given.size == options.files.size
+      and every i, file in given { file.name == options.files[i].text() }
+  }
+
+  // Nothing is saved until all of them have been compared with the files that it would replace.
+  claim before save(_, folder) {
+    any check_inputs_are_safe(inputs, checked) returned _ {
+      inputs == options.files and checked == folder
+    }
+  }
+
   files = options.files.map(file => level.File {
     name: file.text(),
     text: io.read_text(file.path()),

@@ -5,6 +5,7 @@ import io
 import json { Json }
 import ./grid { Area, Kind, Point }
 import ./level
+import ./patterns
 import ./rooms { Creature, Door }
 import ./world { World }
 
@@ -33,6 +34,22 @@ spec fn map_has(world: World, x: Int, y: Int, kind: Kind) -> Bool {
 
 // The tile that a square is drawn with, and its character in the preview.
 fn look(world: World, place: Point) -> (Str, Char) {
+  claim never panics
+  claim if world.cells.get(place) is some(drawn) {
+    match drawn.square.kind {
+      :wall => any i, best in world.patterns {
+        patterns.is_best(world.patterns, drawn.neighbors, i)
+          and result.0 == best.tile
+          and result.1 == best.glyph
+      }
+      :floor => result.0 == "floor" and result.1 == drawn.square.glyph
+      :door => result.0 == "door" and result.1 == drawn.square.glyph
+      :empty => result.0 == "empty"
+    }
+  } else {
+    result.0 == "empty" and result.1 == ' '
+  }
+
   cell = world.cells.get(place) else return ("empty", ' ')
   if cell.square.kind is not :wall { return (cell.square.kind.name, cell.square.glyph) }
   pattern = world.patterns[world.wall_patterns.get(place) else panic("every wall has a pattern")]
