@@ -75,6 +75,22 @@ test "a level's file is never overwritten" with scenarios {
   })
 }
 
+test "none of the three files may replace any file of the level" with scenarios {
+  name = each("world.json", "creatures.json", "preview.txt")
+  files = each("out/{name} common", "common out/{name}")
+  with_tool(() => {
+    expect run_command("common large -o out").exit_code == 0
+    write_file("out/{name}", small)
+    before = outputs()
+    expect run_command("{files} -o out") == CommandResult {
+      exit_code: 2,
+      stderr: "levelmap: out/{name} is part of the level, and would be overwritten\n",
+    }
+
+    expect outputs() == before
+  })
+}
+
 test "input that can't be read, or a wrong command line, exits with 2" with scenarios {
   with_tool(() => {
     write_file("latin", [0xe9])

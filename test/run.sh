@@ -33,6 +33,17 @@ ls -l build/level/world.json | grep -q '^-rw-r--r--'
 expect_exit 3 "$PROGRAM" level --out expected
 expect_text err "can't write the output"
 
+# A level's file is safe under another name too.
+mkdir kept
+cp level kept/world.json
+ln -s kept/world.json file_link
+ln -s kept folder_link
+expect_exit 2 "$PROGRAM" file_link --out kept
+expect_text err 'would be overwritten'
+expect_exit 2 "$PROGRAM" kept/world.json --out folder_link
+expect_text err 'would be overwritten'
+diff level kept/world.json
+
 printf 'room r\n|#\n' > broken
 expect_exit 1 "$PROGRAM" broken --out never
 expect_text err "broken:2:2: \`#\` isn't in the legend"
