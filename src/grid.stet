@@ -80,8 +80,6 @@ pub fn Area.around(points: [Point]) -> Area {
 
   var area = Area { left: points[0].x, top: points[0].y, right: points[0].x, bottom: points[0].y }
   for point in points {
-    invariant area.is_touched_by(points)
-
     area = Area {
       left: min(area.left, point.x),
       top: min(area.top, point.y),

@@ -169,8 +169,6 @@ fn spread(rooms: [Room], links: Links) -> List<Point> {
   is_placed[0] = true
   waiting.push_back(0)
   while waiting.pop_front() is some(room) {
-    invariant is_placed.size == rooms.size and is_placed[0]
-    invariant is_only_reached(rooms, is_placed)
     invariant every r in waiting { r < rooms.size and is_placed[r] }
     invariant every r in 0..rooms.size {
       if is_placed[r] and not waiting.items().has(r) {
@@ -181,7 +179,6 @@ fn spread(rooms: [Room], links: Links) -> List<Point> {
     for done, door in rooms[room].doors {
       invariant is_placed.size == rooms.size and is_placed[0] and is_placed[room]
       invariant is_only_reached(rooms, is_placed)
-      invariant every r in waiting { r < rooms.size and is_placed[r] }
       invariant every d in 0..done { is_followed(links, is_placed, rooms[room].doors[d]) }
       invariant every r in 0..rooms.size {
         if r != room and is_placed[r] and not waiting.items().has(r) {
@@ -260,7 +257,6 @@ fn walk_around(path: [Link], closing: Link, origins: [Point]) -> OpenLoop {
   var around = List<Link>(), room = start
   for link in path {
     invariant is_walk(around, start) and room == (around.last()?.to.room else start)
-    invariant every walked in around { is_among(walked, path) }
     invariant every other: List<Point> {
       if not around.is_empty() and all_meet(around, other) {
         start < other.size

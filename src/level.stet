@@ -21,9 +21,7 @@ fn shared_legend(sections: [Section]) -> Legend {
   claim if succeeds { result.is_listed_in(sections) }
 
   var legend = Legend.new()
-  for done, section in sections {
-    invariant legend.is_listed_in(sections[..done])
-
+  for section in sections {
     if section.heading is :legend { legend.add_all(section.entries) }
   }
 

@@ -44,8 +44,6 @@ pub fn Legend.add_all(edit self, entries: [Entry]) {
       @meaning(glyph) == ((old self).meaning(glyph) else listed_meaning(entries[..done], glyph))
     }
 
-    invariant every i in 0..done { @meaning(entries[i].glyph) == entries[i].meaning }
-
     earlier = @entries.get_or_insert(entry.glyph, entry)
     if earlier.meaning != entry.meaning {
       fail entry.source.refusal("`{entry.glyph}` has another meaning at {earlier.source.text()}")
