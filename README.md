@@ -88,19 +88,45 @@ nothing matches is refused.
 - **preview.txt** has one character for each square.
 
 ## What's proved, and what's tested
-Proved, for any rooms and patterns once they've been read:
-- Doors with the same name end up side by side, facing each other.
-- A loop is only blamed if there's no way to line up all the doors.
-- Rooms share nothing but walls, and they're refused for overlapping only if they'd share more. The
-  compiled world has every square that was drawn, and no others.
-- Given its neighbors, each wall gets the matching pattern with the most points, and the earliest in a
-  tie. A pattern for a special case is never hidden by a more general one.
-- No file is written unless the level has compiled.
+Proved, once the files have been split into sections:
+- **Reading.** The level has its sections' rooms and patterns, in their order. Each room has just the
+  squares, creatures and doors that its drawing and the legends give it, with its own entries first.
+  Each door has floor behind it and nothing in front.
+- **Doors.** Each door has one partner, in another room, and they end up side by side, facing each other.
+- **Squares.** Rooms share nothing but walls. The compiled world has the level's own rooms and patterns,
+  every square that was drawn, and no others.
+- **Tiles.** A wall's neighbors are what the rooms that draw it have around it. It gets the matching
+  pattern with the most points, and the earliest in a tie. A pattern for a special case is never hidden
+  by a more general one.
+- **Loops.** A loop is only blamed if there's no way to line up all the doors. The doors that are picked
+  out are the level's own, and can't all be lined up wherever the rooms go. The distance that's found is
+  how far the last one misses by.
+- **No wrong refusals.** Once it has been read, a level is refused only if a door isn't one of a proper
+  pair, a room stands apart, the doors can't all be lined up, rooms would share more than walls, or a
+  wall has no matching pattern.
+- **What's handed to the writers.** Each square has its own tile and character. Each creature and door
+  is listed once, where it was drawn, on a floor or a door of the map. The map and each room's rectangle
+  fit tightly around their squares.
+- **Saving.** No file is written unless the level has compiled, and what's saved is that level's world.
+
+Checked on every call, and not proved: that a refused loop's doors lead from room to room and back to
+the start. A library finds that path, and the program would stop with a panic if it didn't join up.
+
+The proofs are about runs that end without a panic. That no level causes one is only tested, on damaged
+and random levels.
 
 Only tested:
-- Reading the files, which includes the way each door faces, and finding a wall's neighbors.
-- Which doors a refused loop names, and turning the compiled world into the three files. These and the
-  neighbors are compared with a plain model on 8,000 random levels.
+- Splitting the files into sections and keeping those in the files' order. That the files are handed
+  over in the command line's order is proved.
+- That a level is refused while it's being read only for a real fault, and the words and places in
+  every message.
+- What each pattern symbol allows, and its points. The proofs take those from the program's own tables.
+- That a refused loop is a short one, with no door that it could do without.
+- Numbering the tiles, and writing the squares and lists as JSON and text.
 - That a level's own files aren't overwritten, that a full disk leaves the old output, and that two runs
   at once don't mix their files.
 - Size. 10,000 rooms (1.4 million squares) take under a second. Memory is about 180 bytes a drawn square.
+
+All three files, or the reason for a refusal, are compared with a plain model on 8,000 random levels.
+Those have ragged rooms with margins, rooms with their own legends, spoiled doors and missing patterns,
+and are spread over several files.
