@@ -106,6 +106,9 @@ pub fn arrange(rooms: [Room]) -> List<Point> {
   // The loop's doors are the level's own.
   claim if fails OpenLoop { links: named, .. } { are_all_drawn(rooms, named) }
 
+  // However many loops are broken, it searches for only so many of them.
+  claim graph.Network.shortest_path.calls.size <= max_loop_searches
+
   links = pair_doors(rooms)
   origins = spread(rooms, links)
   if links.any((_, link) => not is_lined_up(link, origins)) {
@@ -214,6 +217,9 @@ fn spread(rooms: [Room], links: Links) -> List<Point> {
 
   origins
 }
+
+// Each search may cover the whole level, so their number mustn't grow with it.
+const max_loop_searches = 100
 
 // One misplaced door can break many loops, and the shortest of them is the easiest to mend.
 fn shortest_open_loop(links: [Link], origins: [Point]) -> OpenLoop {
