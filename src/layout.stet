@@ -112,7 +112,7 @@ pub fn arrange(rooms: [Room]) -> List<Point> {
   links = pair_doors(rooms)
   origins = spread(rooms, links)
   if links.any((_, link) => not is_lined_up(link, origins)) {
-    fail shortest_open_loop(links.values(), origins)
+    fail short_open_loop(links.values(), origins)
   }
 
   origins
@@ -221,21 +221,24 @@ fn spread(rooms: [Room], links: Links) -> List<Point> {
 // Each search may cover the whole level, so their number mustn't grow with it.
 const max_loop_searches = 100
 
-// One misplaced door can break many loops, and the shortest of them is the easiest to mend.
-fn shortest_open_loop(links: [Link], origins: [Point]) -> OpenLoop {
+// One misplaced door can break many loops, and a short one is the easiest to mend.
+fn short_open_loop(links: [Link], origins: [Point]) -> OpenLoop {
   claim every link in result.links { is_among(link, links) }
 
   lined_up = links.filter(link => is_lined_up(link, origins))
   edges = lined_up.map(link => (Int(link.from.room), Int(link.to.room)))
   network = graph.Network.undirected(origins.size, edges) else panic("links join the level's rooms")
   costs = List.filled(edges.size, u32(1))
+
+  // allow(slow-guard): it checks a list of one room.
+  suspects = nearest_broken(links, origins, network.shortest_paths([0], costs))
   var shortest: OpenLoop? = none
-  for closing in links {
+  for searched, closing in suspects {
+    invariant graph.Network.shortest_path.calls.size <= searched
     invariant if shortest is some(open) {
       every link in open.links { is_among(link, links) }
     }
 
-    if is_lined_up(closing, origins) { continue }
     path = network.shortest_path(closing.to.room, closing.from.room, costs) else {
       panic("the doors that placed the rooms connect them all")
     }
@@ -245,6 +248,20 @@ fn shortest_open_loop(links: [Link], origins: [Point]) -> OpenLoop {
   }
 
   shortest else panic("some link isn't lined up")
+}
+
+// The links that aren't lined up, in their order, or if there are too many to search, those nearest
+// the first room. A misplaced door only shifts the rooms beyond it, so those tend to be near it.
+fn nearest_broken(links: [Link], origins: [Point], from_first: graph.ShortestPaths) -> List<Link> {
+  claim result.size <= max_loop_searches
+  claim every link in result { links.has(link) and not is_lined_up(link, origins) }
+
+  broken = links.filter(link => not is_lined_up(link, origins))
+  nearest_first = List.filled_by(broken.size, i => i).sorted_by(i => {
+    from_first.cost(broken[i].from.room) else panic("every room was placed from the first")
+  })
+
+  nearest_first.first_items(max_loop_searches).sorted().map(i => broken[i])
 }
 
 spec fn is_among(link: Link, links: [Link]) -> Bool {

@@ -26,20 +26,22 @@ def cpu_seconds():
     return usage.ru_utime + usage.ru_stime
 
 
-def compile_ladder(broken=None):
+def compile_ladder(order, broken=None):
     with open("level", "w") as level:
         level.write(HEADER)
-        for row in (1, 0):
-            level.writelines(room(column, row, (column, row) == broken) for column in range(RUNGS))
+        level.writelines(room(*place, place == broken) for place in order)
     start = cpu_seconds()
     run = subprocess.run([os.environ["PROGRAM"], "level"], capture_output=True, text=True)
     return run, cpu_seconds() - start
 
 
-run, to_compile = compile_ladder()
+first, *others = [(column, row) for row in (1, 0) for column in range(RUNGS)]
+run, to_compile = compile_ladder([first] + others)
 assert run.returncode == 0, run.stderr
 
-run, to_refuse = compile_ladder(broken=(0, 1))
-assert run.returncode == 1 and run.stderr.count(" joins ") == 4, run.stderr
-assert "rung0 joins" in run.stderr, run.stderr
-assert to_refuse < 5 * to_compile, f"{to_refuse:.2f} s to refuse, {to_compile:.2f} s to compile"
+# The loop around the misplaced door is found whether its rooms are written early or late.
+for order in (others, others[::-1]):
+    run, to_refuse = compile_ladder([first] + order, broken=first)
+    assert run.returncode == 1 and run.stderr.count(" joins ") == 4, run.stderr[:500]
+    assert "rung0 joins" in run.stderr, run.stderr
+    assert to_refuse < 5 * to_compile, f"{to_refuse:.2f} s to refuse, {to_compile:.2f} s to compile"
