@@ -65,3 +65,8 @@ test "a character has to fill one column" {
   expect refusal_of("legend\nwall {word}")
     == "a:2:1: `{word}` has to be one visible character that's one column wide"
 }
+
+test "a character that looks like a space can't be given a meaning" {
+  word = each("\u{ffa0}", "\u{2800}")
+  expect refusal_of("legend\nwall {word}").starts_with("a:2:1: ")
+}
