@@ -70,3 +70,34 @@ test "a character that looks like a space can't be given a meaning" {
   word = each("\u{ffa0}", "\u{2800}")
   expect refusal_of("legend\nwall {word}").starts_with("a:2:1: ")
 }
+
+// What Unicode lists as spaces, controls or invisible, and the symbols that it draws as blanks.
+fn invisible_chars() -> List<Char> {
+  var chars: List<Char> = ['\u{2800}', '\u{13441}', '\u{13442}', '\u{1d159}']
+  for property in ["White_Space", "Cc", "Default_Ignorable_Code_Point"] {
+    ranges = unicode.property_ranges(property) else panic("no such property")
+    for range in ranges.chunks(2) {
+      for code in range[0]..=range[1] {
+        chars.push(Char.of(u32(code)) else panic("it's a character"))
+      }
+    }
+  }
+
+  chars
+}
+
+test "no invisible character is accepted where a line needs a character" {
+  line = each("wall ?", "floor ?", "door ? a", "creature ? a", "tile t ?")
+  for c in invisible_chars() {
+    expect_refused_or_read_as(
+      "legend\n{line.replace("?", "{c}")}",
+      "legend\n{line.replace("?", " ")}",
+    )
+  }
+}
+
+fn expect_refused_or_read_as(text: Str, how_it_looks: Str) {
+  sections = parse("a", text) catch _ { return }
+  expect refusal_of(how_it_looks) == "accepted"
+  expect sections == parse("a", how_it_looks)
+}
