@@ -63,4 +63,5 @@ test "a drawing has to have something in it, and only what the legend lists" {
   expect refusal_of("|\n|  ") == "a:1:1: room r has no drawing"
   expect refusal_of("|##\n  |#é") == "a:3:5: `é` isn't in the legend"
   expect refusal_of("|\t#") == "a:2:2: U+0009 isn't in the legend"
+  expect refusal_of("|\u{2800}#") == "a:2:2: U+2800 isn't in the legend"
 }

@@ -107,8 +107,16 @@ table expected_form(first_word: Str) -> Str {
   else       => "legend, room, tile, wall, floor, door, creature, or a row that begins with `|`"
 }
 
+// Unicode counts these as symbols or letters, but draws nothing for them.
+const blank_symbols: List<Char> = ['\u{2800}', '\u{13441}', '\u{13442}', '\u{1d159}']
+
+fn is_visible(c: Char) -> Bool {
+  unicode.is_printable(c)
+    and not (c.is_space() or unicode.is_default_ignorable(c) or blank_symbols.has(c))
+}
+
 // A character of another width would make a drawing compile to something other than it looks.
-pub fn is_glyph(c: Char) -> Bool { unicode.char_width(c) == 1 and unicode.is_printable(c) }
+pub fn is_glyph(c: Char) -> Bool { unicode.char_width(c) == 1 and is_visible(c) }
 
 fn parse_glyph(word: Str, source: Source) -> Char {
   if word.char_list() is [glyph] and is_glyph(glyph) { return glyph }
