@@ -101,3 +101,8 @@ fn expect_refused_or_read_as(text: Str, how_it_looks: Str) {
   expect refusal_of(how_it_looks) == "accepted"
   expect sections == parse("a", how_it_looks)
 }
+
+test "a no-break space doesn't become part of a name" {
+  expect refusal_of("tile moss\u{a0}%") == "a:1:1: a name can't have U+00A0 in it"
+  expect refusal_of("legend\ncreature g goblin\u{a0}") == "a:2:1: a name can't have U+00A0 in it"
+}
