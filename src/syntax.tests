@@ -106,3 +106,24 @@ test "a no-break space doesn't become part of a name" {
   expect refusal_of("tile moss\u{a0}%") == "a:1:1: a name can't have U+00A0 in it"
   expect refusal_of("legend\ncreature g goblin\u{a0}") == "a:2:1: a name can't have U+00A0 in it"
 }
+
+test "no invisible character hides in a name" {
+  line = each("room ?", "tile ?", "tile ? %", "door A ?", "creature g ?")
+  for c in invisible_chars() {
+    for name in ["{c}ab", "a{c}b", "ab{c}"] {
+      text = "legend\n{line.replace("?", name)}"
+      expect_refused_or_read_as(text, "legend\n{line.replace("?", name.replace("{c}", " "))}")
+    }
+  }
+}
+
+test "a name can be in any script, with the joiners that its spelling needs" {
+  name = each(
+    "cafe\u{301}",
+    "地下室",
+    "کتاب\u{200c}خانه",
+    "\u{2694}\u{fe0f}",
+    "🧙\u{200d}\u{2642}\u{fe0f}",
+  )
+  expect parse("a", "room {name}")[0].heading == :room(name)
+}
