@@ -226,7 +226,7 @@ fn read_drawing(rows: [Row], entries: [Entry], shared: Legend) -> Drawing {
       at = Point { x, y }
       entry = own.entries.get(glyph)
         else shared.entries.get(glyph)
-        else fail row.source.moved_right(x).refusal("{describe(glyph)} isn't in the legend")
+        else fail row.source.moved_right(x).refusal("{syntax.describe(glyph)} isn't in the legend")
 
       drawing.squares[at] = Square { kind: kind_of(entry.meaning), glyph }
       match entry.meaning {
@@ -245,11 +245,6 @@ table kind_of(meaning: Meaning) -> Kind {
   :wall                  => :wall
   :floor or :creature(_) => :floor
   :door(_)               => :door
-}
-
-// A tab or a no-break space couldn't be seen in a message.
-fn describe(glyph: Char) -> Text {
-  if syntax.is_glyph(glyph) { "`{glyph}`" } else { "U+{Int(glyph).hex(4).upper_ascii()}" }
 }
 
 fn opens_to(squares: Squares, at: Point, side: Side) -> Bool {

@@ -85,13 +85,14 @@ fn parse_line(line: Str, source: Source) -> Line {
   words = line.words().list()
   match words {
     ["legend"] => :heading(:legend)
-    ["room", name] => :heading(:room(name))
-    ["tile", name] => :heading(:tile(name, '#'))
-    ["tile", name, glyph] => :heading(:tile(name, parse_glyph(glyph, source)))
+    ["room", name] => :heading(:room(parse_name(name, source)))
+    ["tile", name] => :heading(:tile(parse_name(name, source), '#'))
+    ["tile", name, glyph] => :heading(:tile(parse_name(name, source), parse_glyph(glyph, source)))
     ["wall", glyph] => :entry(parse_glyph(glyph, source), :wall)
     ["floor", glyph] => :entry(parse_glyph(glyph, source), :floor)
-    ["door", glyph, name] => :entry(parse_glyph(glyph, source), :door(name))
-    ["creature", glyph, name] => :entry(parse_glyph(glyph, source), :creature(name))
+    ["door", glyph, name] => :entry(parse_glyph(glyph, source), :door(parse_name(name, source)))
+    ["creature", glyph, name] =>
+      :entry(parse_glyph(glyph, source), :creature(parse_name(name, source)))
     else => fail source.refusal("expected {expected_form(words[0])}")
   }
 }
@@ -116,9 +117,33 @@ fn is_visible(c: Char) -> Bool {
 }
 
 // A character of another width would make a drawing compile to something other than it looks.
-pub fn is_glyph(c: Char) -> Bool { unicode.char_width(c) == 1 and is_visible(c) }
+fn is_glyph(c: Char) -> Bool { unicode.char_width(c) == 1 and is_visible(c) }
+
+// A tab or a no-break space couldn't be seen in a message.
+pub fn describe(c: Char) -> Text {
+  if is_glyph(c) { "`{c}`" } else { "U+{Int(c).hex(4).upper_ascii()}" }
+}
 
 fn parse_glyph(word: Str, source: Source) -> Char {
   if word.char_list() is [glyph] and is_glyph(glyph) { return glyph }
   fail source.refusal("`{word}` has to be one visible character that's one column wide")
+}
+
+// An invisible character would make two names differ that look the same.
+fn parse_name(word: Str, source: Source) -> Text {
+  chars = word.char_list()
+  for i, c in chars {
+    is_spelling = is_joiner_or_selector(c) and i > 0 and chars[i - 1].utf8_size() > 1
+    if not (is_visible(c) or is_spelling) {
+      fail source.refusal("a name can't have {describe(c)} in it")
+    }
+  }
+
+  word
+}
+
+// Emoji and scripts such as Persian need these to shape the character before them. ASCII doesn't.
+fn is_joiner_or_selector(c: Char) -> Bool {
+  c is '\u{180b}'..='\u{180f}' | '\u{200c}' | '\u{200d}' | '\u{fe00}'..='\u{fe0f}'
+    | '\u{e0100}'..='\u{e01ef}'
 }
