@@ -127,3 +127,8 @@ test "a name can be in any script, with the joiners that its spelling needs" {
   )
   expect parse("a", "room {name}")[0].heading == :room(name)
 }
+
+test "a comment doesn't swallow the lines after a lone CR" {
+  expect refusal_of("// Moss.\rtile moss %\r|???\r|?#.\r|???\r")
+    == "a:1:9: a line has to end with LF or CR LF, and not U+000D alone"
+}
