@@ -132,3 +132,13 @@ test "a comment doesn't swallow the lines after a lone CR" {
   expect refusal_of("// Moss.\rtile moss %\r|???\r|?#.\r|???\r")
     == "a:1:9: a line has to end with LF or CR LF, and not U+000D alone"
 }
+
+test "no line is lost, whichever of Unicode's line breaks ends the one above" {
+  ending = each("\r\n", "\r", "\u{b}", "\u{c}", "\u{85}", "\u{2028}", "\u{2029}")
+  text = "// one\nlegend\n// two\nwall #\nroom r\n// three\ndoor A a\n|.A\n|##\ntile t\n|?\n"
+  for at, byte in text.bytes {
+    if byte == '\n' {
+      expect_refused_or_read_as("{text[..at]}{ending}{text[at + 1..]}", text)
+    }
+  }
+}
