@@ -41,9 +41,10 @@ pub fn parse(file: Str, text: Str) -> List<Section> {
   var sections = List<Section>()
   for index, whole_line in text.trim_prefix("\u{feff}").lines() {
     line = whole_line.trim()
-    if line.is_empty() or line.starts_with("//") { continue }
     indent = whole_line.size - whole_line.trim_start().size
     source = Source { file, line: index + 1, column: indent + 1 }
+    check_is_one_line(line, source)
+    if line.is_empty() or line.starts_with("//") { continue }
     match parse_line(line, source) {
       :heading(heading) => sections.push(Section { source, heading })
       :entry(glyph, meaning) => {
@@ -59,6 +60,16 @@ pub fn parse(file: Str, text: Str) -> List<Section> {
   }
 
   sections
+}
+
+// An editor may begin a new line at any of these, so a comment could hide what looks like an entry.
+fn check_is_one_line(line: Str, source: Source) {
+  for i, c in line.char_list() {
+    if c is '\r' | '\u{b}' | '\u{c}' | '\u{85}' | '\u{2028}' | '\u{2029}' {
+      fail source.moved_right(i)
+        .refusal("a line has to end with LF or CR LF, and not {describe(c)} alone")
+    }
+  }
 }
 
 const misplaced_entry = "a legend entry belongs under `legend` or `room NAME`"
