@@ -11,6 +11,10 @@ pub data Level { rooms: List<Room>, patterns: List<Pattern> }
 pub const plain_tiles: List<Text> = ["empty", "floor", "door"]
 
 pub fn read_level(files: [File]) -> Level {
+  claim if succeeds {
+    last gather returned gathered and identical(result, gathered)
+  }
+
   var sections = List<Section>()
   for file in files { sections.append(syntax.parse(file.name, file.text)) }
   gather(sections, shared_legend(sections))
@@ -54,6 +58,7 @@ spec fn is_spelled(pattern: Pattern, rows: [Row]) -> Bool {
 }
 
 fn gather(sections: [Section], legend: Legend) -> Level {
+  proved require legend.is_listed_in(sections)
   claim if succeeds {
     has_rooms_of(result, sections, legend) and has_patterns_of(result, sections)
   }

@@ -52,6 +52,12 @@ fn run(options: Options) {
     }
   }
 
+  // A run that succeeds has saved the files where it was told to, or else written the preview.
+  claim before save(_, folder) { options.out is some(out) and folder == out.path() }
+  claim if succeeds {
+    if options.out is none { output.write_preview returned _ } else { save returned _ }
+  }
+
   files = options.files.map(file => level.File {
     name: file.text(),
     text: io.read_text(file.path()),
