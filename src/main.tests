@@ -113,6 +113,24 @@ test "a full disk exits with 3, and leaves the last output alone" with scenarios
   })
 }
 
+test "whatever interrupts a save, each file is whole, and the next run mends the set"
+    with scenarios {
+  with_tool(() => {
+    expect run_command("common large -o out").exit_code == 0
+    after = outputs()
+    expect run_command("common small -o out").exit_code == 0
+    before = outputs()
+    var exit_code = 0
+    simulate(() => { exit_code = run_command("common large -o out").exit_code })
+    for i, file in outputs() {
+      expect file == after[i] or (exit_code != 0 and file == before[i])
+    }
+
+    expect run_command("common large -o out").exit_code == 0
+    expect outputs() == after
+  })
+}
+
 test "two runs at once leave the files of just one" with scenarios {
   with_tool(() => check_concurrent("common small -o out", "common large -o out"))
 }
