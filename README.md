@@ -26,7 +26,8 @@ text preview.
 ```
 
 It exits with 1 if the level is refused, and says where and why. It exits with 2 for a wrong command
-line or a file that can't be read, and with 3 if the output can't be written.
+line or a file that can't be read, and with 3 if the output can't be written. A closed pipe, as with
+`| head`, ends it quietly with 141.
 
 ## Writing a level
 A level is one or more UTF-8 files of `legend`, `tile` and `room` sections, in any order. Each row of
@@ -100,7 +101,7 @@ Proved, once the files have been split into sections:
   by a more general one.
 - **Loops.** A loop is only blamed if there's no way to line up all the doors. The doors that are picked
   out are the level's own, and can't all be lined up wherever the rooms go. The distance that's found is
-  how far the last one misses by.
+  how far the last one misses by. At most 100 broken loops are searched for.
 - **No wrong refusals.** Once it has been read, a level is refused only if a door isn't one of a proper
   pair, a room stands apart, the doors can't all be lined up, rooms would share more than walls, or a
   wall has no matching pattern.
@@ -108,6 +109,7 @@ Proved, once the files have been split into sections:
   is listed once, where it was drawn, on a floor or a door of the map. The map and each room's rectangle
   fit tightly around their squares.
 - **Saving.** No file is written unless the level has compiled, and what's saved is that level's world.
+  With `--out`, a run only succeeds if its save to that folder did.
 
 Checked on every call, and not proved: that a refused loop's doors lead from room to room and back to
 the start. A library finds that path, and the program would stop with a panic if it didn't join up.
@@ -121,11 +123,12 @@ Only tested:
 - That a level is refused while it's being read only for a real fault, and the words and places in
   every message.
 - What each pattern symbol allows, and its points. The proofs take those from the program's own tables.
-- That a refused loop is a short one, with no door that it could do without.
+- That a refused loop has no door that it could do without, and that a short one is found around one
+  misplaced door in a grid. It isn't always the shortest.
 - Numbering the tiles, and writing the squares and lists as JSON and text.
-- That a level's own files aren't overwritten, that a full disk leaves the old output, and that two runs
-  at once don't mix their files.
-- Size. 10,000 rooms (1.4 million squares) take under a second. Memory is about 180 bytes a drawn square.
+- That a level's own files aren't overwritten, that a disk with no room for the new files leaves the old
+  ones, that an interrupted save leaves each file whole, and that two runs at once don't mix their files.
+- Size. 10,000 rooms (1.4 million squares) take under a second. Memory is about 200 bytes a drawn square.
 
 All three files, or the reason for a refusal, are compared with a plain model on 8,000 random levels.
 Those have ragged rooms with margins, rooms with their own legends, spoiled doors and missing patterns,
