@@ -1,5 +1,5 @@
 // Gathers the rooms and the tile patterns from all of a level's files.
-import ./grid
+import ./grid { Kind }
 import ./patterns { Condition, Pattern }
 import ./rooms { Legend, Room }
 import ./syntax { Refusal, Row, Section, Source }
@@ -7,7 +7,7 @@ import ./syntax { Refusal, Row, Section, Source }
 pub data File { name: Text, text: Text }
 pub data Level { rooms: List<Room>, patterns: List<Pattern> }
 
-// The tiles of the squares that aren't walls.
+// The tiles of the squares that no pattern is needed for.
 pub const plain_tiles: List<Text> = ["empty", "floor", "door"]
 
 pub fn read_level(files: [File]) -> Level {
@@ -49,12 +49,15 @@ spec fn has_patterns_of(level: Level, sections: [Section]) -> Bool {
   }
 }
 
-// Whether each condition is the symbol that's drawn where its neighbor would be.
+// Whether its kind is drawn in the middle, and each condition where its neighbor would be.
 spec fn is_spelled(pattern: Pattern, rows: [Row]) -> Bool {
   opaque
-  rows.size == 3 and every i, offset in grid.neighbor_offsets {
-    rows[1 + offset.y].glyphs.get(1 + offset.x) == pattern.conditions[i].symbol
-  }
+  rows.size == 3
+    and pattern.kind is not :empty
+    and rows[1].glyphs.get(1) == patterns.exactly(pattern.kind).symbol
+    and every i, offset in grid.neighbor_offsets {
+      rows[1 + offset.y].glyphs.get(1 + offset.x) == pattern.conditions[i].symbol
+    }
 }
 
 fn gather(sections: [Section], legend: Legend) -> Level {
@@ -64,13 +67,24 @@ fn gather(sections: [Section], legend: Legend) -> Level {
   }
 
   var level = Level { rooms: [], patterns: [] }, room_sources = Map<Text, Source>()
+  var first_patterns = Map<Text, (Pattern, Source)>()
   for done, section in sections {
     invariant has_rooms_of(level, sections[..done], legend)
     invariant has_patterns_of(level, sections[..done])
 
     match section.heading {
       :legend => {}
-      :tile(name, glyph) => level.patterns.push(read_pattern(name, glyph, section))
+      :tile(name, glyph) => {
+        pattern = read_pattern(name, glyph, section)
+        (first, earlier) = first_patterns.get_or_insert(name, (pattern, section.source))
+        if pattern.kind != first.kind {
+          fail section.source.refusal(
+            "tile {name} is for a {pattern.kind.name} here, but for a {first.kind.name} at {earlier.text()}"
+          )
+        }
+
+        level.patterns.push(pattern)
+      }
       :room(name) => {
         if room_sources.get(name) is some(earlier) {
           fail section.source.refusal("there's already a room {name} at {earlier.text()}")
@@ -89,23 +103,26 @@ fn gather(sections: [Section], legend: Legend) -> Level {
   level
 }
 
-fn read_pattern(tile: Str, glyph: Char, section: Section) -> Pattern {
+fn read_pattern(tile: Str, glyph: Char?, section: Section) -> Pattern {
   claim if succeeds {
     result.tile == tile and result.glyph == glyph and is_spelled(result, section.rows)
   }
 
   rows = section.rows
   if plain_tiles.has(tile) {
-    fail section.source.refusal("a wall's tile can't be called {tile}, since that name is taken")
+    fail section.source.refusal("a tile can't be called {tile}, since that name is taken")
   }
 
   if rows.size != 3 or rows.any(row => row.glyphs.size != 3) {
     fail section.source.refusal("tile {tile} needs a pattern of 3 rows of 3 symbols")
   }
 
-  if rows[1].glyphs[1] != '#' {
-    fail rows[1].source.moved_right(1)
-      .refusal("the middle of a pattern has to be `#`, the wall itself")
+  kind: Kind = match rows[1].glyphs[1] {
+    '#' => :wall
+    '.' => :floor
+    '+' => :door
+    else => fail rows[1].source.moved_right(1)
+      .refusal("the middle of a pattern has to be `#`, `.` or `+`, the square itself")
   }
 
   var conditions = [Condition.anything; 8]
@@ -118,5 +135,5 @@ fn read_pattern(tile: Str, glyph: Char, section: Section) -> Pattern {
     }
   }
 
-  Pattern { tile, glyph, conditions }
+  Pattern { tile, glyph, kind, conditions }
 }

@@ -20,6 +20,7 @@ test "a pattern is read around its middle" {
     Pattern {
       tile: "t",
       glyph: '┌',
+      kind: :wall,
       conditions: [
         :wall,
         :floor,
@@ -37,11 +38,20 @@ test "a pattern is read around its middle" {
 test "a malformed pattern is refused" {
   drawing = each("", "|???\n|?#?", "|???\n|?#?\n|????", "|???\n|?#?\n|???\n|???")
   expect refusal_of("tile t\n{drawing}") == "a:1:1: tile t needs a pattern of 3 rows of 3 symbols"
-  expect refusal_of("tile t\n|???\n|???\n|???")
-    == "a:3:3: the middle of a pattern has to be `#`, the wall itself"
+  expect refusal_of("tile t\n|???\n|?{each("?", "_", "=")}?\n|???")
+    == "a:3:3: the middle of a pattern has to be `#`, `.` or `+`, the square itself"
   expect refusal_of("tile t\n|???\n|?#?\n|??x") == "a:4:4: a pattern's symbols are # . + _ = - ! ?"
-  expect refusal_of("tile door\n|???\n|?#?\n|???")
-    == "a:1:1: a wall's tile can't be called door, since that name is taken"
+}
+
+test "no kind of tile can have a reserved name" {
+  name = each("empty", "floor", "door")
+  expect refusal_of("tile {name}\n|???\n|?{each("#", ".", "+")}?\n|???")
+    == "a:1:1: a tile can't be called {name}, since that name is taken"
+}
+
+test "all of a tile's patterns are for one kind of square" {
+  expect refusal_of("tile t\n|???\n|?#?\n|???\ntile t\n|???\n|?+?\n|???")
+    == "a:5:1: tile t is for a door here, but for a wall at a:1:1"
 }
 
 test "a level needs rooms, each with its own name" {

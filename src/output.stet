@@ -6,7 +6,7 @@ import json { Json }
 import ./grid { Area, Kind, Point }
 import ./level
 import ./patterns
-import ./rooms { Creature, Door }
+import ./rooms { Creature, Door, Square }
 import ./world { World }
 
 data RoomEntry is Json { name: Text, x: Int, y: Int, width: Int, height: Int }
@@ -36,24 +36,28 @@ spec fn map_has(world: World, x: Int, y: Int, kind: Kind) -> Bool {
 fn look(world: World, place: Point) -> (Str, Char) {
   claim never panics
   claim if world.cells.get(place) is some(drawn) {
-    match drawn.square.kind {
-      :wall => any i, best in world.patterns {
-        patterns.is_best(world.patterns, drawn.neighbors, i)
+    if world.patterns.any(pattern => pattern.matches(drawn.site())) {
+      any i, best in world.patterns {
+        patterns.is_best(world.patterns, drawn.site(), i)
           and result.0 == best.tile
-          and result.1 == best.glyph
+          and result.1 == match drawn.square {
+            Square { has_creature: true, .. } => drawn.square.glyph
+            Square { kind: :wall, .. } => best.glyph else '#'
+            else => best.glyph else drawn.square.glyph
+          }
       }
-      :floor => result.0 == "floor" and result.1 == drawn.square.glyph
-      :door => result.0 == "door" and result.1 == drawn.square.glyph
-      :empty => result.0 == "empty"
+    } else {
+      result.0 == drawn.square.kind.name and result.1 == drawn.square.glyph
     }
   } else {
     result.0 == "empty" and result.1 == ' '
   }
 
   cell = world.cells.get(place) else return ("empty", ' ')
-  if cell.square.kind is not :wall { return (cell.square.kind.name, cell.square.glyph) }
-  pattern = world.patterns[world.wall_patterns.get(place) else panic("every wall has a pattern")]
-  (pattern.tile, pattern.glyph)
+  square = cell.square
+  pattern = world.patterns[world.winners.get(place) else return (square.kind.name, square.glyph)]
+  if square.has_creature { return (pattern.tile, square.glyph) }
+  (pattern.tile, pattern.glyph else if square.kind is :wall { '#' } else { square.glyph })
 }
 
 pub fn write_preview(world: World, add: fn([u8]) fails io.Error) {

@@ -71,3 +71,41 @@ test "creatures are listed by room, with their places on the map" {
     """
   expect written(world_of("room r\n|."), write_creatures) == "[]\n"
 }
+
+const floors_and_doors = """
+  tile slab
+    |???
+    |#.?
+    |???
+  tile rock
+    |???
+    |?#?
+    |???
+  tile mat m
+    |???
+    |?.+
+    |???
+  tile east >
+    |???
+    |.+_
+    |???
+  room p
+    wall %
+    |%..A
+    |%g.#
+    |#.gB
+  room q
+    |A.
+    |#.
+    |B.
+  """
+
+test "a floor or a door shows its pattern's character or else its own, and a creature itself" {
+  expect written(world_of(floors_and_doors), write_preview) == "#.m>A.\n#g.##.\n#.g>B.\n"
+}
+
+test "floors and doors are numbered among the walls, and a creature has its floor's tile" {
+  map = written(world_of(floors_and_doors), write_map)
+  expect map.contains(`"tiles": ["empty","floor","door","slab","rock","mat","east"]`)
+  expect map.contains("[4,3,5,6,2,1],\n    [4,3,1,4,4,3],\n    [4,3,5,6,2,1]\n")
+}

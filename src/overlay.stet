@@ -1,11 +1,14 @@
 // Lays the rooms' drawings over one another.
 import ./grid { Kind, Neighbors, Point, get_at }
+import ./patterns { Site }
 import ./rooms { Room, Square, kind_in }
 import ./syntax { Refusal }
 
 // A square of the world. Only a wall can be drawn by several rooms. It then belongs to the first of
 // them, and its neighbors are whatever any of them draws around it.
 pub data Cell { room: Size, square: Square, neighbors: Neighbors }
+
+pub fn Cell.site(self) -> Site { Site { kind: @square.kind, neighbors: @neighbors } }
 
 pub type Cells = Map<Point, Cell>
 
@@ -84,9 +87,11 @@ pub spec fn all_see(cells: Cells, rooms: [Room], origins: [Point], count: Int) -
   every place, cell in cells { sees(rooms, origins, count, place, cell.neighbors) }
 }
 
-pub spec fn has_wall(rooms: [Room], origins: [Point], place: Point) -> Bool {
-  origins.size == rooms.size and any r in 0..rooms.size {
-    kind_in(rooms[r].squares, place.x - origins[r].x, place.y - origins[r].y) is :wall
+// Whether some room draws a square like this at a place, and these are its neighbors.
+pub spec fn has_site(rooms: [Room], origins: [Point], place: Point, site: Site) -> Bool {
+  sees(rooms, origins, rooms.size, place, site.neighbors) and any r in 0..rooms.size {
+    get_at(rooms[r].squares, place.x - origins[r].x, place.y - origins[r].y) is some(square)
+      and square.kind == site.kind
   }
 }
 

@@ -1,4 +1,4 @@
-// Chooses a wall's tile from its neighbors.
+// Chooses a square's tile from its neighbors.
 import ./grid { Kind, Neighbors }
 
 // What a pattern asks of one neighbor. It scores a point for each kind of square that it rules out.
@@ -32,17 +32,26 @@ pub table exactly(kind: Kind) -> Condition {
   :empty => :empty
 }
 
+// All that a square's tile depends on.
+pub data Site { kind: Kind, neighbors: Neighbors }
+
+// Whether it can do without a pattern, and keep the tile that's named after its kind.
+pub fn Site.has_plain_tile(self) -> Bool { @kind is not :wall }
+
 pub data Pattern {
   tile: Text,
-  glyph: Char,                 // how the preview shows the tile
+  glyph: Char?,                // how the preview shows the tile
+  kind: Kind,                  // of the square in its middle
   conditions: [Condition; 8],  // in the order of Neighbors
 }
 
-pub fn Pattern.matches(self, neighbors: Neighbors) -> Bool {
-  claim result == every i in 0..8 { allows(@conditions[i], neighbors[i]) }
+pub fn Pattern.matches(self, site: Site) -> Bool {
+  claim result
+    == (@kind == site.kind and every i in 0..8 { allows(@conditions[i], site.neighbors[i]) })
 
+  if @kind != site.kind { return false }
   for i, condition in @conditions {
-    if not allows(condition, neighbors[i]) { return false }
+    if not allows(condition, site.neighbors[i]) { return false }
   }
 
   true
@@ -51,28 +60,26 @@ pub fn Pattern.matches(self, neighbors: Neighbors) -> Bool {
 pub fn Pattern.specificity(self) -> Int { @conditions.sum(condition => Int(condition.points)) }
 
 // Whether the pattern at `chosen` matches, and beats all the others that do. The first wins a tie.
-pub spec fn is_best(patterns: [Pattern], neighbors: Neighbors, chosen: Int) -> Bool {
-  0 <= chosen < patterns.size
-    and patterns[chosen].matches(neighbors)
-    and every i, other in patterns {
-      if other.matches(neighbors) {
-        other.specificity() < patterns[chosen].specificity()
-          or (other.specificity() == patterns[chosen].specificity() and chosen <= i)
-      }
+pub spec fn is_best(patterns: [Pattern], site: Site, chosen: Int) -> Bool {
+  0 <= chosen < patterns.size and patterns[chosen].matches(site) and every i, other in patterns {
+    if other.matches(site) {
+      other.specificity() < patterns[chosen].specificity()
+        or (other.specificity() == patterns[chosen].specificity() and chosen <= i)
     }
+  }
 }
 
 // Returns the position of the most specific pattern that matches.
-pub fn choose(patterns: [Pattern], neighbors: Neighbors) -> Size? {
-  claim (result is none) == every pattern in patterns { not pattern.matches(neighbors) }
-  claim if result is some(chosen) { is_best(patterns, neighbors, chosen) }
+pub fn choose(patterns: [Pattern], site: Site) -> Size? {
+  claim (result is none) == every pattern in patterns { not pattern.matches(site) }
+  claim if result is some(chosen) { is_best(patterns, site, chosen) }
 
   var best: Size? = none
   for i, pattern in patterns {
-    invariant (best is none) == every j in 0..i { not patterns[j].matches(neighbors) }
-    invariant if best is some(chosen) { is_best(patterns[..i], neighbors, chosen) }
+    invariant (best is none) == every j in 0..i { not patterns[j].matches(site) }
+    invariant if best is some(chosen) { is_best(patterns[..i], site, chosen) }
 
-    if not pattern.matches(neighbors) { continue }
+    if not pattern.matches(site) { continue }
     if best is some(chosen) and patterns[chosen].specificity() >= pattern.specificity() { continue }
     best = i
   }
@@ -88,14 +95,9 @@ spec fn is_within(narrow: Condition, wide: Condition) -> Bool {
 
 // A pattern that's written for a special case is never hidden by a more general one, wherever the
 // two stand in the list.
-pub proof fn special_case_wins(
-  patterns: [Pattern],
-  neighbors: Neighbors,
-  special: Size,
-  general: Size,
-) {
+pub proof fn special_case_wins(patterns: [Pattern], site: Site, special: Size, general: Size) {
   require special < patterns.size, general < patterns.size
-  require patterns[special].matches(neighbors)
+  require patterns[special].matches(site)
   require every i in 0..8 {
     is_within(patterns[special].conditions[i], patterns[general].conditions[i])
   }
@@ -104,5 +106,5 @@ pub proof fn special_case_wins(
     patterns[special].conditions[i] != patterns[general].conditions[i]
   }
 
-  claim not is_best(patterns, neighbors, general)
+  claim not is_best(patterns, site, general)
 }

@@ -5,10 +5,13 @@ fn pattern(symbols: Str) -> Pattern {
     conditions[i] = Condition.all.first_where(c => c.symbol == symbol) else panic("no such symbol")
   }
 
-  Pattern { tile: symbols, glyph: '#', conditions }
+  Pattern { tile: symbols, glyph: none, kind: :wall, conditions }
 }
 
-const top_left_corner: Neighbors = [:empty, :empty, :empty, :empty, :wall, :empty, :wall, :floor]
+const top_left_corner = Site {
+  kind: :wall,
+  neighbors: [:empty, :empty, :empty, :empty, :wall, :empty, :wall, :floor],
+}
 
 test "a condition scores a point for each kind that it rules out" {
   condition = each(Condition.all)

@@ -51,7 +51,7 @@ pub fn Legend.add_all(edit self, entries: [Entry]) {
   }
 }
 
-pub data Square { kind: Kind, glyph: Char }
+pub data Square { kind: Kind, glyph: Char, has_creature: Bool = false }
 pub data Creature { name: Text, at: Point }
 pub data Door { name: Text, at: Point, facing: Side, source: Source }
 
@@ -136,8 +136,9 @@ pub spec fn Room.is_drawn_by(self, section: Section, shared: Legend) -> Bool {
       some(:wall) => @squares.get(at) == Square { kind: :wall, glyph }
       some(:floor) => @squares.get(at) == Square { kind: :floor, glyph }
       some(:door(_)) => @squares.get(at) == Square { kind: :door, glyph }
-      some(:creature(name)) =>
-        @squares.get(at) == Square { kind: :floor, glyph } and @creatures.has(Creature { name, at })
+      some(:creature(name)) => @squares.get(at)
+          == Square { kind: :floor, glyph, has_creature: true }
+        and @creatures.has(Creature { name, at })
     }
   })
     and (every creature in @creatures {
@@ -192,7 +193,7 @@ spec fn Drawing.follows(self, rows: [Row], own: [Entry], shared: Legend, end: Po
       not @squares.has(at)
     } else {
       meaning_at(rows, own, shared, at) is some(meaning)
-        and @squares.get(at) == Square { kind: kind_of(meaning), glyph }
+        and @squares.get(at) == square_of(meaning, glyph)
         and if meaning is :creature(name) { @creatures.has(Creature { name, at }) }
     }
   })
@@ -228,7 +229,7 @@ fn read_drawing(rows: [Row], entries: [Entry], shared: Legend) -> Drawing {
         else shared.entries.get(glyph)
         else fail row.source.moved_right(x).refusal("{syntax.describe(glyph)} isn't in the legend")
 
-      drawing.squares[at] = Square { kind: kind_of(entry.meaning), glyph }
+      drawing.squares[at] = square_of(entry.meaning, glyph)
       match entry.meaning {
         :creature(name) => drawing.creatures.push(Creature { name, at })
         :door(name) =>
@@ -239,6 +240,10 @@ fn read_drawing(rows: [Row], entries: [Entry], shared: Legend) -> Drawing {
   }
 
   drawing
+}
+
+fn square_of(meaning: Meaning, glyph: Char) -> Square {
+  Square { kind: kind_of(meaning), glyph, has_creature: meaning is :creature(_) }
 }
 
 table kind_of(meaning: Meaning) -> Kind {

@@ -19,7 +19,7 @@ pub fn Refusal.text(self) -> Text {
 
 pub fn Source.refusal(self, message: Str) -> Refusal { Refusal { source: self, message } }
 
-pub type Heading = legend | room(name: Text) | tile(name: Text, glyph: Char)
+pub type Heading = legend | room(name: Text) | tile(name: Text, glyph: Char?)
 pub type Meaning = wall | floor | door(name: Text) | creature(name: Text)
 
 // A line of a legend.
@@ -97,7 +97,7 @@ fn parse_line(line: Str, source: Source) -> Line {
   match words {
     ["legend"] => :heading(:legend)
     ["room", name] => :heading(:room(parse_name(name, source)))
-    ["tile", name] => :heading(:tile(parse_name(name, source), '#'))
+    ["tile", name] => :heading(:tile(parse_name(name, source), none))
     ["tile", name, glyph] => :heading(:tile(parse_name(name, source), parse_glyph(glyph, source)))
     ["wall", glyph] => :entry(parse_glyph(glyph, source), :wall)
     ["floor", glyph] => :entry(parse_glyph(glyph, source), :floor)

@@ -5,7 +5,7 @@ import ./layout
 import ./level { Level }
 import ./links
 import ./overlay { Cells }
-import ./patterns { Pattern }
+import ./patterns { Pattern, Site }
 import ./rooms { Room }
 
 pub type World {
@@ -13,7 +13,7 @@ pub type World {
   pub readonly patterns: List<Pattern>,
   pub readonly origins: List<Point>,  // one for each room
   pub readonly cells: Cells,
-  pub readonly wall_patterns: Map<Point, Size>,  // positions in `patterns`
+  pub readonly winners: Map<Point, Size>,  // positions in `patterns`, for squares that have one
   pub readonly area: Area,
 }
   claim links.are_paired(@rooms) and layout.are_connected(@rooms)
@@ -22,27 +22,31 @@ pub type World {
   claim overlay.shows_all(@cells, @rooms, @origins, @rooms.size)
   claim overlay.adds_nothing(@cells, @rooms, @origins)
   claim overlay.all_see(@cells, @rooms, @origins, @rooms.size)
-  claim are_best(@wall_patterns, @cells, @patterns)
+  claim are_best(@winners, @cells, @patterns)
   claim every place, _ in @cells { @area.has(place) }
   claim @area.is_touched_by(@cells.keys())
 
-spec fn are_best(wall_patterns: Map<Point, Size>, cells: Cells, all: [Pattern]) -> Bool {
+// Whether each square has its best pattern, unless none matches and it can do without.
+spec fn are_best(winners: Map<Point, Size>, cells: Cells, all: [Pattern]) -> Bool {
   every place, cell in cells {
-    if cell.square.kind is :wall {
-      wall_patterns.get(place) is some(chosen) and patterns.is_best(all, cell.neighbors, chosen)
+    if winners.get(place) is some(chosen) {
+      patterns.is_best(all, cell.site(), chosen)
+    } else {
+      cell.site().has_plain_tile() and every pattern in all { not pattern.matches(cell.site()) }
     }
   }
 }
 
-// Whether some pattern matches each wall, by what the rooms draw around it.
+spec fn has_tile(site: Site, all: [Pattern]) -> Bool {
+  site.has_plain_tile() or any pattern in all { pattern.matches(site) }
+}
+
+// Whether there's a tile for each square, by what the rooms draw around it.
 spec fn has_every_tile(level: Level, origins: [Point]) -> Bool {
   opaque
   every place: Point {
-    every neighbors: Neighbors {
-      if overlay.has_wall(level.rooms, origins, place)
-          and overlay.sees(level.rooms, origins, level.rooms.size, place, neighbors) {
-        any pattern in level.patterns { pattern.matches(neighbors) }
-      }
+    every site: Site {
+      if overlay.has_site(level.rooms, origins, place, site) { has_tile(site, level.patterns) }
     }
   }
 }
@@ -75,23 +79,21 @@ pub fn compile(take level: Level) -> World {
 
   cells = overlay.overlay(level.rooms, origins)
   proof overlay.neighbors_are_certain(level.rooms, origins)
-  wall_patterns = choose_patterns(level, origins, cells)
+  winners = choose_patterns(level, origins, cells)
   area = Area.around(cells.keys())
-  World { rooms: level.rooms, patterns: level.patterns, origins, cells, wall_patterns, area }
+  World { rooms: level.rooms, patterns: level.patterns, origins, cells, winners, area }
 }
 
 fn choose_patterns(level: Level, origins: [Point], cells: Cells) -> Map<Point, Size> {
   claim if succeeds { are_best(result, cells, level.patterns) }
-  claim succeeds == every _, cell in cells {
-    if cell.square.kind is :wall {
-      any pattern in level.patterns { pattern.matches(cell.neighbors) }
-    }
-  }
+  claim succeeds == every _, cell in cells { has_tile(cell.site(), level.patterns) }
 
-  var chosen = Map<Point, Size>()
+  var winners = Map<Point, Size>()
   for place, cell in cells {
-    if cell.square.kind is not :wall { continue }
-    chosen[place] = patterns.choose(level.patterns, cell.neighbors) else {
+    site = cell.site()
+    if patterns.choose(level.patterns, site) is some(chosen) {
+      winners[place] = chosen
+    } else if not site.has_plain_tile() {
       source = level.rooms[cell.room].source_of(place.minus(origins[cell.room]))
       fail source.refusal(
         "no pattern matches this wall. One that would is:\n{drawing(cell.neighbors)}"
@@ -99,7 +101,7 @@ fn choose_patterns(level: Level, origins: [Point], cells: Cells) -> Map<Point, S
     }
   }
 
-  chosen
+  winners
 }
 
 // Draws the pattern that matches just these neighbors, ready to paste into a level.

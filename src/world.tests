@@ -3,7 +3,7 @@ import ./helpers { level_of }
 const any_wall = "tile any\n|???\n|?#?\n|???\n"
 
 fn tile_at(world: World, x: Int, y: Int) -> Text? {
-  world.patterns[try world.wall_patterns.get(Point { x, y })].tile
+  world.patterns[try world.winners.get(Point { x, y })].tile
 }
 
 fn refusal_of(text: Str) -> Text {
@@ -34,4 +34,18 @@ test "rooms whose doors line up are still refused if they collide" {
 
 test "an open loop is named, and not the collision that it causes" {
   expect refusal_of("room p\n|.A\n|.#.B\nroom q\n|A.\n|B.").contains("the loop through doors a, b")
+}
+
+test "a pattern is only for squares of its middle's kind" {
+  tiles = "tile gate\n|???\n|?+?\n|???\n{any_wall}tile slab\n|???\n|?.?\n|???\n"
+  world = compile(level_of("{tiles}room p\n|#g.A\nroom q\n|A."))
+  expect [0, 1, 2, 3].map(x => tile_at(world, x, 0) else "") == ["any", "slab", "slab", "gate"]
+  expect refusal_of("tile slab\n|???\n|?.?\n|???\nroom p\n|#").contains("no pattern matches")
+}
+
+test "a floor or a door doesn't see the room next door" {
+  tiles = "{any_wall}tile east\n|???\n|.+_\n|???\ntile edge\n|???\n|?._\n|???\n"
+  world = compile(level_of("{tiles}room p\n|.A\n|.#\n|..\nroom q\n|A.\n|#.\n|.."))
+  expect tile_at(world, 1, 0) == "east"
+  expect tile_at(world, 1, 2) == "edge"
 }
