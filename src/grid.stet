@@ -17,6 +17,18 @@ pub spec fn get_at<T: Copy>(map: Map<Point, T>, x: Int, y: Int) -> T? {
 // What a square is. A creature stands on a floor.
 pub type Kind = empty | wall | floor | door
 
+// What a square is made of, if its legend says. It's frozen so that squares can share one name.
+pub type Material = Frozen<Text>?
+
+// How a message refers to a kind of square, such as "floor of water".
+pub fn describe(kind: Kind, material: Material) -> Text {
+  if material is some(name) {
+    "{kind.name} of {name.value}"
+  } else {
+    "{kind.name} with no material"
+  }
+}
+
 // The eight squares around one, in reading order.
 pub type Neighbors = [Kind; 8]
 

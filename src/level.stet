@@ -1,5 +1,5 @@
 // Gathers the rooms and the tile patterns from all of a level's files.
-import ./grid { Kind }
+import ./grid { Kind, Material }
 import ./patterns { Condition, Pattern }
 import ./rooms { Legend, Room }
 import ./syntax { Refusal, Row, Section, Source }
@@ -42,9 +42,9 @@ spec fn has_rooms_of(level: Level, sections: [Section], legend: Legend) -> Bool 
 
 // Whether the patterns are those of the sections, in the same order, which is what settles a tie.
 spec fn has_patterns_of(level: Level, sections: [Section]) -> Bool {
-  written = sections.filter(section => section.heading is :tile(_, _))
+  written = sections.filter(section => section.heading is :tile(_, _, _))
   level.patterns.size == written.size and every i, pattern in level.patterns {
-    written[i].heading == :tile(pattern.tile, pattern.glyph)
+    written[i].heading == :tile(pattern.tile, pattern.glyph, pattern.material)
       and is_spelled(pattern, written[i].rows)
   }
 }
@@ -74,12 +74,14 @@ fn gather(sections: [Section], legend: Legend) -> Level {
 
     match section.heading {
       :legend => {}
-      :tile(name, glyph) => {
-        pattern = read_pattern(name, glyph, section)
+      :tile(name, glyph, material) => {
+        pattern = read_pattern(name, glyph, material, section)
         (first, earlier) = first_patterns.get_or_insert(name, (pattern, section.source))
-        if pattern.kind != first.kind {
+        if pattern.kind != first.kind or pattern.material != first.material {
+          here = grid.describe(pattern.kind, pattern.material)
+          there = grid.describe(first.kind, first.material)
           fail section.source.refusal(
-            "tile {name} is for a {pattern.kind.name} here, but for a {first.kind.name} at {earlier.text()}"
+            "tile {name} is for a {here} here, but for a {there} at {earlier.text()}"
           )
         }
 
@@ -103,9 +105,12 @@ fn gather(sections: [Section], legend: Legend) -> Level {
   level
 }
 
-fn read_pattern(tile: Str, glyph: Char?, section: Section) -> Pattern {
+fn read_pattern(tile: Str, glyph: Char?, material: Material, section: Section) -> Pattern {
   claim if succeeds {
-    result.tile == tile and result.glyph == glyph and is_spelled(result, section.rows)
+    result.tile == tile
+      and result.glyph == glyph
+      and result.material == material
+      and is_spelled(result, section.rows)
   }
 
   rows = section.rows
@@ -135,5 +140,5 @@ fn read_pattern(tile: Str, glyph: Char?, section: Section) -> Pattern {
     }
   }
 
-  Pattern { tile, glyph, kind, conditions }
+  Pattern { tile, glyph, kind, material, conditions }
 }

@@ -21,6 +21,7 @@ test "a pattern is read around its middle" {
       tile: "t",
       glyph: '┌',
       kind: :wall,
+      material: none,
       conditions: [
         :wall,
         :floor,
@@ -49,9 +50,14 @@ test "no kind of tile can have a reserved name" {
     == "a:1:1: a tile can't be called {name}, since that name is taken"
 }
 
-test "all of a tile's patterns are for one kind of square" {
+test "all of a tile's patterns are for one kind and material" {
   expect refusal_of("tile t\n|???\n|?#?\n|???\ntile t\n|???\n|?+?\n|???")
-    == "a:5:1: tile t is for a door here, but for a wall at a:1:1"
+    == "a:5:1: tile t is for a door with no material here, but for a wall with no material at a:1:1"
+  floor = "\n|???\n|?.?\n|???\n"
+  expect refusal_of("tile t for water{floor}tile u{floor}tile t ~ for lava{floor}")
+    == "a:9:1: tile t is for a floor of lava here, but for a floor of water at a:1:1"
+  expect refusal_of("tile t for water{floor}tile t{floor}")
+    == "a:5:1: tile t is for a floor with no material here, but for a floor of water at a:1:1"
 }
 
 test "a level needs rooms, each with its own name" {

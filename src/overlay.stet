@@ -8,11 +8,13 @@ import ./syntax { Refusal }
 // them, and its neighbors are whatever any of them draws around it.
 pub data Cell { room: Size, square: Square, neighbors: Neighbors }
 
-pub fn Cell.site(self) -> Site { Site { kind: @square.kind, neighbors: @neighbors } }
+pub fn Cell.site(self) -> Site {
+  Site { kind: @square.kind, material: @square.material, neighbors: @neighbors }
+}
 
 pub type Cells = Map<Point, Cell>
 
-// Whether the rooms share nothing but walls.
+// Whether the rooms share nothing but walls that are of the same material in each.
 pub spec fn are_apart(rooms: [Room], origins: [Point]) -> Bool {
   origins.size == rooms.size and every a in 0..rooms.size {
     every b in 0..rooms.size {
@@ -21,7 +23,7 @@ pub spec fn are_apart(rooms: [Room], origins: [Point]) -> Bool {
           if a != b
               and origins[a].x + p.x == origins[b].x + q.x
               and origins[a].y + p.y == origins[b].y + q.y {
-            one.kind is :wall and other.kind is :wall
+            one.kind is :wall and other.kind is :wall and one.material == other.material
           }
         }
       }
@@ -33,6 +35,7 @@ pub spec fn are_apart(rooms: [Room], origins: [Point]) -> Bool {
 spec fn shows(cells: Cells, room: Int, origin: Point, at: Point, square: Square) -> Bool {
   cell = get_at(cells, origin.x + at.x, origin.y + at.y) else return false
   cell.square.kind == square.kind
+    and cell.square.material == square.material
     and (square.kind is :wall or (cell.room == room and cell.square == square))
 }
 
@@ -92,6 +95,7 @@ pub spec fn has_site(rooms: [Room], origins: [Point], place: Point, site: Site) 
   sees(rooms, origins, rooms.size, place, site.neighbors) and any r in 0..rooms.size {
     get_at(rooms[r].squares, place.x - origins[r].x, place.y - origins[r].y) is some(square)
       and square.kind == site.kind
+      and square.material == site.material
   }
 }
 
@@ -151,8 +155,7 @@ pub fn overlay(rooms: [Room], origins: [Point]) -> Cells {
       }
 
       place = origins[index].plus(at)
-      if cells.get(place) is some(cell)
-          and not (cell.square.kind is :wall and square.kind is :wall) {
+      if cells.get(place) is some(cell) and not can_overlap(cell.square, square) {
         other = rooms[cell.room]
         fail collision(room, at, other, place.minus(origins[cell.room]))
       }
@@ -164,9 +167,21 @@ pub fn overlay(rooms: [Room], origins: [Point]) -> Cells {
   cells
 }
 
+fn can_overlap(one: Square, other: Square) -> Bool {
+  one.kind is :wall and other.kind is :wall and one.material == other.material
+}
+
 fn collision(room: Room, at: Point, other: Room, other_at: Point) -> Refusal {
-  above = "this {room.kind_at(at).name} of room {room.name}"
-  below = "a {other.kind_at(other_at).name} of room {other.name}"
+  (top, bottom) = (room.squares[at], other.squares[other_at])
+  (above, below) = if top.kind is :wall and bottom.kind is :wall {
+    (
+      "this {grid.describe(:wall, top.material)} in room {room.name}",
+      "a {grid.describe(:wall, bottom.material)} in room {other.name}",
+    )
+  } else {
+    ("this {top.kind.name} of room {room.name}", "a {bottom.kind.name} of room {other.name}")
+  }
+
   room.source_of(at).refusal("{above} lands on {below}, at {other.source_of(other_at).text()}")
 }
 

@@ -22,6 +22,16 @@ test "only walls may overlap" {
   expect refusal_of("|.#", "|#.", 1, 0) == "accepted"
 }
 
+test "a shared wall has one material, or none" {
+  expect refusal_of("wall # brick\n|.#", "wall % brick\n|%.", 1, 0) == "accepted"
+  expect refusal_of("wall # brick\n|.#", "wall # stone\n|#.", 1, 0)
+    == "a:6:2: this wall of stone in room q lands on a wall of brick in room p, at a:3:3"
+  expect refusal_of("|.#", "wall # stone\n|#.", 1, 0)
+    == "a:5:2: this wall of stone in room q lands on a wall with no material in room p, at a:2:3"
+  expect refusal_of("wall # brick\n|.#", "|#.", 1, 0)
+    == "a:5:2: this wall with no material in room q lands on a wall of brick in room p, at a:3:3"
+}
+
 test "a room fits in another's empty corner" {
   cells = cells_of("|.\n|..", "|.", 1, 0)
   expect cells.size == 4 and cells.get(Point { x: 1, y: 0 })?.room == 1

@@ -1,5 +1,5 @@
 // Chooses a square's tile from its neighbors.
-import ./grid { Kind, Neighbors }
+import ./grid { Kind, Material, Neighbors }
 
 // What a pattern asks of one neighbor. It scores a point for each kind of square that it rules out.
 pub table Condition | symbol: Char | points: u8 {
@@ -33,23 +33,26 @@ pub table exactly(kind: Kind) -> Condition {
 }
 
 // All that a square's tile depends on.
-pub data Site { kind: Kind, neighbors: Neighbors }
+pub data Site { kind: Kind, material: Material, neighbors: Neighbors }
 
 // Whether it can do without a pattern, and keep the tile that's named after its kind.
-pub fn Site.has_plain_tile(self) -> Bool { @kind is not :wall }
+pub fn Site.has_plain_tile(self) -> Bool { @kind is not :wall and @material is none }
 
 pub data Pattern {
   tile: Text,
   glyph: Char?,                // how the preview shows the tile
   kind: Kind,                  // of the square in its middle
+  material: Material,          // of that square too
   conditions: [Condition; 8],  // in the order of Neighbors
 }
 
 pub fn Pattern.matches(self, site: Site) -> Bool {
   claim result
-    == (@kind == site.kind and every i in 0..8 { allows(@conditions[i], site.neighbors[i]) })
+    == (@kind == site.kind
+      and @material == site.material
+      and every i in 0..8 { allows(@conditions[i], site.neighbors[i]) })
 
-  if @kind != site.kind { return false }
+  if @kind != site.kind or @material != site.material { return false }
   for i, condition in @conditions {
     if not allows(condition, site.neighbors[i]) { return false }
   }

@@ -5,11 +5,12 @@ fn pattern(symbols: Str) -> Pattern {
     conditions[i] = Condition.all.first_where(c => c.symbol == symbol) else panic("no such symbol")
   }
 
-  Pattern { tile: symbols, glyph: none, kind: :wall, conditions }
+  Pattern { tile: symbols, glyph: none, kind: :wall, material: none, conditions }
 }
 
 const top_left_corner = Site {
   kind: :wall,
+  material: none,
   neighbors: [:empty, :empty, :empty, :empty, :wall, :empty, :wall, :floor],
 }
 

@@ -1,6 +1,6 @@
 // Reads a room's drawing with its legend.
-import ./grid { Kind, Neighbors, Point, Side }
-import ./syntax { Entry, Meaning, Row, Section, Source }
+import ./grid { Kind, Material, Neighbors, Point, Side }
+import ./syntax { Entry, Meaning, Role, Row, Section, Source }
 
 pub type Legend { entries: Map<Char, Entry> }
 
@@ -51,7 +51,7 @@ pub fn Legend.add_all(edit self, entries: [Entry]) {
   }
 }
 
-pub data Square { kind: Kind, glyph: Char, has_creature: Bool = false }
+pub data Square { kind: Kind, material: Material, glyph: Char, has_creature: Bool = false }
 pub data Creature { name: Text, at: Point }
 pub data Door { name: Text, at: Point, facing: Side, source: Source }
 
@@ -131,21 +131,25 @@ pub spec fn Room.is_drawn_by(self, section: Section, shared: Legend) -> Bool {
   opaque
   (every at: Point {
     glyph = glyph_at(section.rows, at)
-    match meaning_at(section.rows, section.entries, shared, at) {
-      none => glyph == ' ' and not @squares.has(at)
-      some(:wall) => @squares.get(at) == Square { kind: :wall, glyph }
-      some(:floor) => @squares.get(at) == Square { kind: :floor, glyph }
-      some(:door(_)) => @squares.get(at) == Square { kind: :door, glyph }
-      some(:creature(name)) => @squares.get(at)
-          == Square { kind: :floor, glyph, has_creature: true }
-        and @creatures.has(Creature { name, at })
+    if meaning_at(section.rows, section.entries, shared, at) is some(Meaning { role, material }) {
+      match role {
+        :wall => @squares.get(at) == Square { kind: :wall, material, glyph }
+        :floor => @squares.get(at) == Square { kind: :floor, material, glyph }
+        :door(_) => @squares.get(at) == Square { kind: :door, material, glyph }
+        :creature(name) => @squares.get(at)
+            == Square { kind: :floor, material, glyph, has_creature: true }
+          and @creatures.has(Creature { name, at })
+      }
+    } else {
+      glyph == ' ' and not @squares.has(at)
     }
   })
     and (every creature in @creatures {
-      meaning_at(section.rows, section.entries, shared, creature.at) == :creature(creature.name)
+      meaning_at(section.rows, section.entries, shared, creature.at)?.role
+        == :creature(creature.name)
     })
     and (every door in @doors {
-      meaning_at(section.rows, section.entries, shared, door.at) == :door(door.name)
+      meaning_at(section.rows, section.entries, shared, door.at)?.role == :door(door.name)
     })
 }
 
@@ -194,14 +198,14 @@ spec fn Drawing.follows(self, rows: [Row], own: [Entry], shared: Legend, end: Po
     } else {
       meaning_at(rows, own, shared, at) is some(meaning)
         and @squares.get(at) == square_of(meaning, glyph)
-        and if meaning is :creature(name) { @creatures.has(Creature { name, at }) }
+        and if meaning.role is :creature(name) { @creatures.has(Creature { name, at }) }
     }
   })
     and (every creature in @creatures {
-      meaning_at(rows, own, shared, creature.at) == :creature(creature.name)
+      meaning_at(rows, own, shared, creature.at)?.role == :creature(creature.name)
     })
     and (every doorway in @doorways {
-      meaning_at(rows, own, shared, doorway.at) == :door(doorway.name)
+      meaning_at(rows, own, shared, doorway.at)?.role == :door(doorway.name)
     })
 }
 
@@ -230,7 +234,7 @@ fn read_drawing(rows: [Row], entries: [Entry], shared: Legend) -> Drawing {
         else fail row.source.moved_right(x).refusal("{syntax.describe(glyph)} isn't in the legend")
 
       drawing.squares[at] = square_of(entry.meaning, glyph)
-      match entry.meaning {
+      match entry.meaning.role {
         :creature(name) => drawing.creatures.push(Creature { name, at })
         :door(name) =>
           drawing.doorways.push(Doorway { name, at, source: row.source.moved_right(x) })
@@ -243,10 +247,11 @@ fn read_drawing(rows: [Row], entries: [Entry], shared: Legend) -> Drawing {
 }
 
 fn square_of(meaning: Meaning, glyph: Char) -> Square {
-  Square { kind: kind_of(meaning), glyph, has_creature: meaning is :creature(_) }
+  Meaning { role, material } = meaning
+  Square { kind: kind_of(role), material, glyph, has_creature: role is :creature(_) }
 }
 
-table kind_of(meaning: Meaning) -> Kind {
+table kind_of(role: Role) -> Kind {
   :wall                  => :wall
   :floor or :creature(_) => :floor
   :door(_)               => :door

@@ -40,6 +40,9 @@ test "a room's own entry covers every use of its character" {
 test "a character has one meaning in a legend" {
   expect refusal_of("wall x\nwall x\n|x") == "accepted"
   expect refusal_of("wall x\nfloor x\n|x") == "a:3:1: `x` has another meaning at a:2:1"
+  expect refusal_of("wall x brick\nwall x brick\n|x") == "accepted"
+  expect refusal_of("wall x brick\nwall x {each("", "stone", "Brick")}\n|x")
+    == "a:3:1: `x` has another meaning at a:2:1"
 }
 
 test "a door faces away from its floor" {

@@ -1,5 +1,6 @@
 // Splits a level file into sections. What they mean is left to src/level.stet.
 import unicode
+import ./grid { Material }
 
 // A place in a file. Lines and columns count from 1.
 pub data Source { file: Text, line: Int, column: Int }
@@ -19,8 +20,9 @@ pub fn Refusal.text(self) -> Text {
 
 pub fn Source.refusal(self, message: Str) -> Refusal { Refusal { source: self, message } }
 
-pub type Heading = legend | room(name: Text) | tile(name: Text, glyph: Char?)
-pub type Meaning = wall | floor | door(name: Text) | creature(name: Text)
+pub type Heading = legend | room(name: Text) | tile(name: Text, glyph: Char?, material: Material)
+pub type Role = wall | floor | door(name: Text) | creature(name: Text)
+pub data Meaning { role: Role, material: Material = none }
 
 // A line of a legend.
 pub data Entry { source: Source, glyph: Char, meaning: Meaning }
@@ -76,7 +78,7 @@ const misplaced_entry = "a legend entry belongs under `legend` or `room NAME`"
 const misplaced_row = "a drawing belongs under `room NAME` or `tile NAME`"
 
 fn Section.add_entry(edit self, take entry: Entry) {
-  if @heading is :tile(_, _) { fail entry.source.refusal(misplaced_entry) }
+  if @heading is :tile(_, _, _) { fail entry.source.refusal(misplaced_entry) }
   @entries.push(entry)
 }
 
@@ -97,25 +99,46 @@ fn parse_line(line: Str, source: Source) -> Line {
   match words {
     ["legend"] => :heading(:legend)
     ["room", name] => :heading(:room(parse_name(name, source)))
-    ["tile", name] => :heading(:tile(parse_name(name, source), none))
-    ["tile", name, glyph] => :heading(:tile(parse_name(name, source), parse_glyph(glyph, source)))
-    ["wall", glyph] => :entry(parse_glyph(glyph, source), :wall)
-    ["floor", glyph] => :entry(parse_glyph(glyph, source), :floor)
-    ["door", glyph, name] => :entry(parse_glyph(glyph, source), :door(parse_name(name, source)))
-    ["creature", glyph, name] =>
-      :entry(parse_glyph(glyph, source), :creature(parse_name(name, source)))
+    ["tile", name] => parse_tile(name, none, none, source)
+    ["tile", name, glyph] => parse_tile(name, glyph, none, source)
+    ["tile", name, "for", material] => parse_tile(name, none, material, source)
+    ["tile", name, glyph, "for", material] => parse_tile(name, glyph, material, source)
+    ["wall", glyph] | ["wall", glyph, _] => parse_entry(glyph, :wall, words.get(2), source)
+    ["floor", glyph] | ["floor", glyph, _] => parse_entry(glyph, :floor, words.get(2), source)
+    ["door", glyph, name] | ["door", glyph, name, _] =>
+      parse_entry(glyph, :door(parse_name(name, source)), words.get(3), source)
+    ["creature", glyph, name] | ["creature", glyph, name, _] =>
+      parse_entry(glyph, :creature(parse_name(name, source)), words.get(3), source)
     else => fail source.refusal("expected {expected_form(words[0])}")
   }
+}
+
+fn parse_tile(name: Str, glyph: Str?, material: Str?, source: Source) -> Line {
+  :heading(
+    :tile(
+      parse_name(name, source),
+      glyph.map(word => parse_glyph(word, source)),
+      parse_material(material, source),
+    )
+  )
+}
+
+fn parse_entry(glyph: Str, take role: Role, material: Str?, source: Source) -> Line {
+  :entry(parse_glyph(glyph, source), Meaning { role, material: parse_material(material, source) })
+}
+
+fn parse_material(word: Str?, source: Source) -> Material {
+  Frozen.of(parse_name(try word, source))
 }
 
 table expected_form(first_word: Str) -> Str {
   "legend"   => "`legend` on a line by itself"
   "room"     => "`room NAME`"
-  "tile"     => "`tile NAME` or `tile NAME CHARACTER`"
-  "wall"     => "`wall CHARACTER`"
-  "floor"    => "`floor CHARACTER`"
-  "door"     => "`door CHARACTER NAME`"
-  "creature" => "`creature CHARACTER NAME`"
+  "tile"     => "`tile NAME` or `tile NAME CHARACTER`, and then maybe `for MATERIAL`"
+  "wall"     => "`wall CHARACTER`, and then maybe a material"
+  "floor"    => "`floor CHARACTER`, and then maybe a material"
+  "door"     => "`door CHARACTER NAME`, and then maybe a material"
+  "creature" => "`creature CHARACTER NAME`, and then maybe a material"
   else       => "legend, room, tile, wall, floor, door, creature, or a row that begins with `|`"
 }
 

@@ -21,19 +21,37 @@ test "sections hold their entries and rows" {
     Section {
       source: at(2, 1),
       heading: :legend,
-      entries: [Entry { source: at(3, 3), glyph: '#', meaning: :wall }],
+      entries: [Entry { source: at(3, 3), glyph: '#', meaning: Meaning { role: :wall } }],
     },
     Section {
       source: at(5, 1),
       heading: :room("hall"),
-      entries: [Entry { source: at(6, 3), glyph: 'A', meaning: :door("cellar") }],
+      entries: [Entry { source: at(6, 3), glyph: 'A', meaning: Meaning { role: :door("cellar") } }],
       rows: [
         Row { source: at(7, 4), glyphs: [' ', '#', 'A'] },
         Row { source: at(8, 4), glyphs: [] },
       ],
     },
-    Section { source: at(9, 1), heading: :tile("corner", '┌') },
+    Section { source: at(9, 1), heading: :tile("corner", '┌', none) },
   ]
+}
+
+test "any entry may end with a material" {
+  entries = parse("a", "legend\nwall % m\nfloor ~ m\ndoor A gate m\ncreature e eel m")[0].entries
+  roles: List<Role> = [:wall, :floor, :door("gate"), :creature("eel")]
+  expect entries.map(entry => entry.meaning)
+    == roles.map(role => Meaning { role, material: Frozen.of("m") })
+}
+
+test "a tile's heading may end with a material, and a tile may still be called for" {
+  expect parse("a", "tile pool for water")[0].heading == :tile("pool", none, Frozen.of("water"))
+  expect parse("a", "tile pool ≈ for water")[0].heading == :tile("pool", '≈', Frozen.of("water"))
+  expect parse("a", "tile for f")[0].heading == :tile("for", 'f', none)
+}
+
+test "a material follows the rules for names" {
+  line = each("wall #", "floor .", "door A a", "creature g g", "tile t for", "tile t % for")
+  expect refusal_of("legend\n{line} moss\u{a0}") == "a:2:1: a name can't have U+00A0 in it"
 }
 
 test "a byte-order mark, CR LF and spaces at the end of a line change nothing" {
@@ -48,7 +66,12 @@ test "a bar or a slash can be drawn" {
 
 test "a line that can't be read says what was expected" {
   expect refusal_of("room great hall") == "a:1:1: expected `room NAME`"
-  expect refusal_of("legend\n  door A") == "a:2:3: expected `door CHARACTER NAME`"
+  expect refusal_of("legend\n  door A")
+    == "a:2:3: expected `door CHARACTER NAME`, and then maybe a material"
+  expect refusal_of("legend\nwall # red brick")
+    == "a:2:1: expected `wall CHARACTER`, and then maybe a material"
+  expect refusal_of(each("tile t ~ water", "tile t of water", "tile t for deep water"))
+    == "a:1:1: expected `tile NAME` or `tile NAME CHARACTER`, and then maybe `for MATERIAL`"
   expect refusal_of("room r\n###").starts_with("a:2:1: expected legend, room, tile,")
 }
 

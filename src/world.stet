@@ -1,6 +1,6 @@
 // Compiles a level into a world. The rules are claims on World, so nothing that breaks one can
 // reach the output.
-import ./grid { Area, Neighbors, Point }
+import ./grid { Area, Point }
 import ./layout
 import ./level { Level }
 import ./links
@@ -95,17 +95,23 @@ fn choose_patterns(level: Level, origins: [Point], cells: Cells) -> Map<Point, S
       winners[place] = chosen
     } else if not site.has_plain_tile() {
       source = level.rooms[cell.room].source_of(place.minus(origins[cell.room]))
-      fail source.refusal(
-        "no pattern matches this wall. One that would is:\n{drawing(cell.neighbors)}"
-      )
+      fail source.refusal("{complaint(site)}\n{drawing(site)}")
     }
   }
 
   winners
 }
 
+fn complaint(site: Site) -> Text {
+  material =
+    site.material else return "no pattern matches this {site.kind.name}. One that would is:"
+  square = grid.describe(site.kind, site.material)
+  "no pattern matches this {square}. One that would, under `tile NAME for {material.value}`, is:"
+}
+
 // Draws the pattern that matches just these neighbors, ready to paste into a level.
-fn drawing(neighbors: Neighbors) -> Text {
-  s = neighbors.map(kind => patterns.exactly(kind).symbol)
-  "  |{s[0]}{s[1]}{s[2]}\n  |{s[3]}#{s[4]}\n  |{s[5]}{s[6]}{s[7]}"
+fn drawing(site: Site) -> Text {
+  s = site.neighbors.map(kind => patterns.exactly(kind).symbol)
+  middle = patterns.exactly(site.kind).symbol
+  "  |{s[0]}{s[1]}{s[2]}\n  |{s[3]}{middle}{s[4]}\n  |{s[5]}{s[6]}{s[7]}"
 }

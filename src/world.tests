@@ -49,3 +49,21 @@ test "a floor or a door doesn't see the room next door" {
   expect tile_at(world, 1, 0) == "east"
   expect tile_at(world, 1, 2) == "edge"
 }
+
+test "a square with a material needs a pattern for just that material, and is told one" {
+  (entry, kind, middle) =
+    each(("wall X", "wall", "#"), ("floor X", "floor", "."), ("creature X eel", "floor", "."))
+  others = "tile t\n|???\n|?{middle}?\n|???\ntile u for water\n|???\n|?{middle}?\n|???\n"
+  text = "room p\n{entry} watr\n|.X\n{others}"
+  drawn = "  |___\n  |.{middle}_\n  |___"
+  expect refusal_of(text)
+    == "a:3:3: no pattern matches this {kind} of watr. One that would, under `tile NAME for watr`, is:\n{drawn}"
+  expect refusal_of("{text}tile v for watr\n{drawn}") == "accepted"
+}
+
+test "paired doors may differ in material" {
+  text = "room p\n|.A\nroom q\ndoor A a iron\n|A.\n"
+  expect refusal_of(text).starts_with("a:5:2: no pattern matches this door of iron.")
+  world = compile(level_of("{text}tile bars for iron\n|???\n|?+?\n|???"))
+  expect tile_at(world, 1, 0) is none and tile_at(world, 2, 0) == "bars"
+}
