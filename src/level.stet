@@ -26,7 +26,7 @@ fn shared_legend(sections: [Section]) -> Legend {
 
   var legend = Legend.new()
   for section in sections {
-    if section.heading is :legend { legend.add_all(section.entries) }
+    if section.heading is :legend { legend.add_section(section) }
   }
 
   legend

@@ -65,3 +65,31 @@ test "a level needs rooms, each with its own name" {
   expect refusal_of("legend\nwall #\nroom r\n|#\nroom r\n|#")
     == "a:5:1: there's already a room r at a:3:1"
 }
+
+// The materials of each room's squares, with a dash for none.
+fn materials_of(text: Str) -> List<Text> {
+  level_of(text).rooms.map(room => {
+    room.squares.map((_, square) => "{square.material?.value else "-"}").join(" ")
+  })
+}
+
+test "a ground covers the floors and creatures that name no material, wherever they're listed" {
+  shared = "legend\nwall #\nfloor .\nfloor ~ water\ndoor A a\ncreature g g\ncreature e e water\n"
+  body = "floor ,\n|#.~ge,A\n"
+  rooms = "room p\n{body}room q\n{body}ground moss\nroom r\n{body}"
+  (bare, sand, moss) =
+    ("- - water - water - -", "- sand water sand water sand -", "- moss water moss water moss -")
+  expect materials_of("{shared}{rooms}") == [bare, moss, bare]
+  expect materials_of("{shared}{rooms}legend\nground sand") == [sand, moss, sand]
+}
+
+test "a room or the shared legend has one ground, which it may repeat" {
+  expect materials_of("legend\nground a\nground a\nroom r\nfloor .\nground b\nground b\n|.")
+    == ["b"]
+  expect refusal_of("room r\nground moss\nground sand")
+    == "a:3:1: the ground can't be sand, since it's moss at a:2:1"
+  expect read_level([
+    File { name: "a", text: "legend\nground moss" },
+    File { name: "b", text: "legend\nground sand" },
+  ]) fails Refusal { message: "the ground can't be sand, since it's moss at a:2:1", .. }
+}

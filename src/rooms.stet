@@ -1,20 +1,24 @@
 // Reads a room's drawing with its legend.
 import ./grid { Kind, Material, Neighbors, Point, Side }
-import ./syntax { Entry, Meaning, Role, Row, Section, Source }
+import ./syntax { Entry, Ground, Meaning, Role, Row, Section, Source }
 
-pub type Legend { entries: Map<Char, Entry> }
+pub type Legend { entries: Map<Char, Entry>, ground: Ground? }
 
-pub fn Legend.new() -> Legend { Legend { entries: Map() } }
+pub fn Legend.new() -> Legend { Legend { entries: Map(), ground: none } }
 
 pub spec fn Legend.meaning(self, glyph: Char) -> Meaning? { @entries.get(glyph)?.meaning }
 
-// Whether it has all the entries of the `legend` sections, and no others.
+// Whether it has all the entries and grounds of the `legend` sections, and no others.
 pub spec fn Legend.is_listed_in(self, sections: [Section]) -> Bool {
   (every section in sections {
     if section.heading is :legend {
-      every entry in section.entries { @meaning(entry.glyph) == entry.meaning }
+      (every entry in section.entries { @meaning(entry.glyph) == entry.meaning })
+        and every ground in section.grounds { @ground?.material == ground.material }
     }
   })
+    and (@ground is none or any section in sections {
+      section.heading is :legend and not section.grounds.is_empty()
+    })
     and every glyph: Char {
       @meaning(glyph) is none or any section in sections {
         section.heading is :legend and listed_meaning(section.entries, glyph) is not none
@@ -27,7 +31,31 @@ spec fn listed_meaning(entries: [Entry], glyph: Char) -> Meaning? {
   entries[try entries.find_where(entry => entry.glyph == glyph)].meaning
 }
 
-pub fn Legend.add_all(edit self, entries: [Entry]) {
+pub fn Legend.add_section(edit self, section: Section) {
+  @add_all(section.entries)
+  @ground = only_ground(@ground, section.grounds)
+}
+
+// A legend may repeat its ground, but not change it.
+fn only_ground(earlier: Ground?, grounds: [Ground]) -> Ground? {
+  claim if succeeds {
+    result == (earlier else grounds.first())
+      and every ground in grounds { result?.material == ground.material }
+  }
+
+  first = try (earlier else grounds.first())
+  for ground in grounds {
+    if ground.material != first.material {
+      fail ground.source.refusal(
+        "the ground can't be {ground.material.value}, since it's {first.material.value} at {first.source.text()}"
+      )
+    }
+  }
+
+  first
+}
+
+fn Legend.add_all(edit self, entries: [Entry]) {
   claim if succeeds {
     every glyph: Char {
       @meaning(glyph) == ((old self).meaning(glyph) else listed_meaning(entries, glyph))
@@ -129,15 +157,16 @@ spec fn meaning_at(rows: [Row], own: [Entry], shared: Legend, at: Point) -> Mean
 // Whether a room has the squares, creatures and doors that its section draws, and no others.
 pub spec fn Room.is_drawn_by(self, section: Section, shared: Legend) -> Bool {
   opaque
+  ground = section.grounds.first()?.material else shared.ground?.material
   (every at: Point {
     glyph = glyph_at(section.rows, at)
     if meaning_at(section.rows, section.entries, shared, at) is some(Meaning { role, material }) {
       match role {
         :wall => @squares.get(at) == Square { kind: :wall, material, glyph }
-        :floor => @squares.get(at) == Square { kind: :floor, material, glyph }
+        :floor => @squares.get(at) == Square { kind: :floor, material: material else ground, glyph }
         :door(_) => @squares.get(at) == Square { kind: :door, material, glyph }
         :creature(name) => @squares.get(at)
-            == Square { kind: :floor, material, glyph, has_creature: true }
+            == Square { kind: :floor, material: material else ground, glyph, has_creature: true }
           and @creatures.has(Creature { name, at })
       }
     } else {
@@ -156,8 +185,9 @@ pub spec fn Room.is_drawn_by(self, section: Section, shared: Legend) -> Bool {
 pub fn read_room(name: Str, section: Section, shared: Legend) -> Room {
   claim if succeeds { result.name == name and result.is_drawn_by(section, shared) }
 
+  ground = only_ground(none, section.grounds)?.material else shared.ground?.material
   Drawing { squares, creatures, doorways } =
-    take read_drawing(section.rows, section.entries, shared)
+    take read_drawing(section.rows, section.entries, shared, ground)
   if squares.is_empty() { fail section.source.refusal("room {name} has no drawing") }
   row_sources = section.rows.map(row => row.source)
   doors = doorways.map(doorway => read_door(squares, doorway))
@@ -190,14 +220,21 @@ spec fn Drawing.is_consistent(self) -> Bool {
 }
 
 // Whether the drawing has just what the rows draw before the square at `end`.
-spec fn Drawing.follows(self, rows: [Row], own: [Entry], shared: Legend, end: Point) -> Bool {
+spec fn Drawing.follows(
+  self,
+  rows: [Row],
+  own: [Entry],
+  shared: Legend,
+  ground: Material,
+  end: Point,
+) -> Bool {
   (every at: Point {
     glyph = glyph_at(rows, at)
     if glyph == ' ' or not is_before(at, end) {
       not @squares.has(at)
     } else {
       meaning_at(rows, own, shared, at) is some(meaning)
-        and @squares.get(at) == square_of(meaning, glyph)
+        and @squares.get(at) == square_of(meaning, glyph, ground)
         and if meaning.role is :creature(name) { @creatures.has(Creature { name, at }) }
     }
   })
@@ -209,10 +246,10 @@ spec fn Drawing.follows(self, rows: [Row], own: [Entry], shared: Legend, end: Po
     })
 }
 
-fn read_drawing(rows: [Row], entries: [Entry], shared: Legend) -> Drawing {
+fn read_drawing(rows: [Row], entries: [Entry], shared: Legend, ground: Material) -> Drawing {
   claim if succeeds { result.is_consistent() }
   claim if succeeds {
-    result.follows(rows, entries, shared, Point { x: 0, y: rows.size })
+    result.follows(rows, entries, shared, ground, Point { x: 0, y: rows.size })
   }
 
   var own = Legend.new(), drawing = Drawing {}
@@ -220,12 +257,12 @@ fn read_drawing(rows: [Row], entries: [Entry], shared: Legend) -> Drawing {
   for y, row in rows {
     invariant drawing.is_consistent()
     invariant every at, _ in drawing.squares { at.y < y }
-    invariant drawing.follows(rows, entries, shared, Point { x: 0, y })
+    invariant drawing.follows(rows, entries, shared, ground, Point { x: 0, y })
 
     for x, glyph in row.glyphs {
       invariant drawing.is_consistent()
       invariant every at, _ in drawing.squares { is_before(at, Point { x, y }) }
-      invariant drawing.follows(rows, entries, shared, Point { x, y })
+      invariant drawing.follows(rows, entries, shared, ground, Point { x, y })
 
       if glyph == ' ' { continue }
       at = Point { x, y }
@@ -233,7 +270,7 @@ fn read_drawing(rows: [Row], entries: [Entry], shared: Legend) -> Drawing {
         else shared.entries.get(glyph)
         else fail row.source.moved_right(x).refusal("{syntax.describe(glyph)} isn't in the legend")
 
-      drawing.squares[at] = square_of(entry.meaning, glyph)
+      drawing.squares[at] = square_of(entry.meaning, glyph, ground)
       match entry.meaning.role {
         :creature(name) => drawing.creatures.push(Creature { name, at })
         :door(name) =>
@@ -246,9 +283,10 @@ fn read_drawing(rows: [Row], entries: [Entry], shared: Legend) -> Drawing {
   drawing
 }
 
-fn square_of(meaning: Meaning, glyph: Char) -> Square {
-  Meaning { role, material } = meaning
-  Square { kind: kind_of(role), material, glyph, has_creature: role is :creature(_) }
+fn square_of(meaning: Meaning, glyph: Char, ground: Material) -> Square {
+  kind = kind_of(meaning.role)
+  material = if kind is :floor { meaning.material else ground } else { meaning.material }
+  Square { kind, material, glyph, has_creature: meaning.role is :creature(_) }
 }
 
 table kind_of(role: Role) -> Kind {

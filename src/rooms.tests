@@ -1,8 +1,8 @@
 // Reads a room whose heading is on line 1 of the file "a".
 fn room_of(body: Str) -> Room {
   var shared = Legend.new()
-  shared.add_all(
-    syntax.parse("shared", "legend\nwall #\nfloor .\ndoor A a\ncreature g goblin")[0].entries
+  shared.add_section(
+    syntax.parse("shared", "legend\nwall #\nfloor .\ndoor A a\ncreature g goblin")[0]
   )
   read_room("r", syntax.parse("a", "room r\n{body}")[0], shared)
 }

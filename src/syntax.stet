@@ -27,6 +27,9 @@ pub data Meaning { role: Role, material: Material = none }
 // A line of a legend.
 pub data Entry { source: Source, glyph: Char, meaning: Meaning }
 
+// A line that gives a material to the floors and creatures whose own entries name none.
+pub data Ground { source: Source, material: Frozen<Text> }
+
 // A line of a drawing. Its source is that of the first character after the bar.
 pub data Row { source: Source, glyphs: List<Char> }
 
@@ -34,10 +37,11 @@ pub data Section {
   source: Source,
   heading: Heading,
   entries: List<Entry> = [],
+  grounds: List<Ground> = [],
   rows: List<Row> = [],
 }
 
-type Line = heading(Heading) | entry(Char, Meaning) | row(List<Char>)
+type Line = heading(Heading) | entry(Char, Meaning) | ground(Text) | row(List<Char>)
 
 pub fn parse(file: Str, text: Str) -> List<Section> {
   var sections = List<Section>()
@@ -52,6 +56,10 @@ pub fn parse(file: Str, text: Str) -> List<Section> {
       :entry(glyph, meaning) => {
         edit section = sections.last() else fail source.refusal(misplaced_entry)
         section.add_entry(Entry { source, glyph, meaning })
+      }
+      :ground(name) => {
+        edit section = sections.last() else fail source.refusal(misplaced_entry)
+        section.add_ground(Ground { source, material: Frozen.of(name) })
       }
       :row(glyphs) => {
         row = Row { source: source.moved_right(1), glyphs }
@@ -82,6 +90,11 @@ fn Section.add_entry(edit self, take entry: Entry) {
   @entries.push(entry)
 }
 
+fn Section.add_ground(edit self, take ground: Ground) {
+  if @heading is :tile(_, _, _) { fail ground.source.refusal(misplaced_entry) }
+  @grounds.push(ground)
+}
+
 fn Section.add_row(edit self, take row: Row) {
   if @heading is :legend { fail row.source.refusal(misplaced_row) }
 
@@ -109,6 +122,7 @@ fn parse_line(line: Str, source: Source) -> Line {
       parse_entry(glyph, :door(parse_name(name, source)), words.get(3), source)
     ["creature", glyph, name] | ["creature", glyph, name, _] =>
       parse_entry(glyph, :creature(parse_name(name, source)), words.get(3), source)
+    ["ground", material] => :ground(parse_name(material, source))
     else => fail source.refusal("expected {expected_form(words[0])}")
   }
 }
@@ -139,7 +153,8 @@ table expected_form(first_word: Str) -> Str {
   "floor"    => "`floor CHARACTER`, and then maybe a material"
   "door"     => "`door CHARACTER NAME`, and then maybe a material"
   "creature" => "`creature CHARACTER NAME`, and then maybe a material"
-  else       => "legend, room, tile, wall, floor, door, creature, or a row that begins with `|`"
+  "ground"   => "`ground MATERIAL`"
+  else       => "legend, room, tile, wall, floor, door, creature, ground, or a row that begins with `|`"
 }
 
 // Unicode counts these as symbols or letters, but draws nothing for them.

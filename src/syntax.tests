@@ -50,7 +50,8 @@ test "a tile's heading may end with a material, and a tile may still be called f
 }
 
 test "a material follows the rules for names" {
-  line = each("wall #", "floor .", "door A a", "creature g g", "tile t for", "tile t % for")
+  line =
+    each("wall #", "floor .", "door A a", "creature g g", "tile t for", "tile t % for", "ground")
   expect refusal_of("legend\n{line} moss\u{a0}") == "a:2:1: a name can't have U+00A0 in it"
 }
 
@@ -72,12 +73,14 @@ test "a line that can't be read says what was expected" {
     == "a:2:1: expected `wall CHARACTER`, and then maybe a material"
   expect refusal_of(each("tile t ~ water", "tile t of water", "tile t for deep water"))
     == "a:1:1: expected `tile NAME` or `tile NAME CHARACTER`, and then maybe `for MATERIAL`"
+  expect refusal_of(each("ground", "ground . moss")) == "a:1:1: expected `ground MATERIAL`"
   expect refusal_of("room r\n###").starts_with("a:2:1: expected legend, room, tile,")
 }
 
 test "a line in the wrong section is refused" {
-  expect refusal_of("wall #") == "a:1:1: {misplaced_entry}"
-  expect refusal_of("tile t\nwall #") == "a:2:1: {misplaced_entry}"
+  entry = each("wall #", "ground moss")
+  expect refusal_of(entry) == "a:1:1: {misplaced_entry}"
+  expect refusal_of("tile t\n{entry}") == "a:2:1: {misplaced_entry}"
   expect refusal_of("|#") == "a:1:2: {misplaced_row}"
   expect refusal_of("legend\n|#") == "a:2:2: {misplaced_row}"
   expect refusal_of("room r\n|#\n\n|#").starts_with("a:4:2: a second drawing needs its own heading")
