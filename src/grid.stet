@@ -29,8 +29,15 @@ pub fn describe(kind: Kind, material: Material) -> Text {
   }
 }
 
+// How a square looks from one beside it. It's the same if it has that one's kind and material.
+pub type Neighbor = same | other(Kind)
+
+pub fn Neighbor.kind(self, middle: Kind) -> Kind {
+  if self is :other(kind) { kind } else { middle }
+}
+
 // The eight squares around one, in reading order.
-pub type Neighbors = [Kind; 8]
+pub type Neighbors = [Neighbor; 8]
 
 pub const neighbor_offsets: [Point; 8] = [
   Point { x: -1, y: -1 },

@@ -41,7 +41,8 @@ test "a malformed pattern is refused" {
   expect refusal_of("tile t\n{drawing}") == "a:1:1: tile t needs a pattern of 3 rows of 3 symbols"
   expect refusal_of("tile t\n|???\n|?{each("?", "_", "=")}?\n|???")
     == "a:3:3: the middle of a pattern has to be `#`, `.` or `+`, the square itself"
-  expect refusal_of("tile t\n|???\n|?#?\n|??x") == "a:4:4: a pattern's symbols are # . + _ = - ! ?"
+  expect refusal_of("tile t\n|???\n|?#?\n|??z")
+    == "a:4:4: a pattern's symbols are # . + _ = - ! ? s x"
 }
 
 test "no kind of tile can have a reserved name" {

@@ -1,7 +1,7 @@
 // Lays the rooms' drawings over one another.
-import ./grid { Kind, Neighbors, Point, get_at }
+import ./grid { Neighbor, Neighbors, Point, get_at }
 import ./patterns { Site }
-import ./rooms { Room, Square, kind_in }
+import ./rooms { Room, Square, neighbor_in }
 import ./syntax { Refusal }
 
 // A square of the world. Only a wall can be drawn by several rooms. It then belongs to the first of
@@ -58,14 +58,11 @@ pub spec fn adds_nothing(cells: Cells, rooms: [Room], origins: [Point]) -> Bool 
 }
 
 // What a room shows as neighbor `i` of a place in the world. It's empty unless it draws that place.
-spec fn seen_in(room: Room, origin: Point, place: Point, i: Int) -> Kind {
+spec fn seen_in(room: Room, origin: Point, place: Point, i: Int) -> Neighbor {
   (x, y) = (place.x - origin.x, place.y - origin.y)
-  offset = grid.neighbor_offsets.get(i) else return :empty
-  if get_at(room.squares, x, y) is none {
-    :empty
-  } else {
-    kind_in(room.squares, x + offset.x, y + offset.y)
-  }
+  offset = grid.neighbor_offsets.get(i) else return :other(:empty)
+  middle = get_at(room.squares, x, y) else return :other(:empty)
+  neighbor_in(room.squares, middle, x + offset.x, y + offset.y)
 }
 
 // Whether these neighbors are what the first `count` rooms draw around a place. Only the rooms that
@@ -78,8 +75,8 @@ pub spec fn sees(
   neighbors: Neighbors,
 ) -> Bool {
   count <= rooms.size and count <= origins.size and every i in 0..8 {
-    if neighbors[i] is :empty {
-      every r in 0..count { seen_in(rooms[r], origins[r], place, i) is :empty }
+    if neighbors[i] is :other(:empty) {
+      every r in 0..count { seen_in(rooms[r], origins[r], place, i) is :other(:empty) }
     } else {
       any r in 0..count { seen_in(rooms[r], origins[r], place, i) == neighbors[i] }
     }
@@ -160,7 +157,11 @@ pub fn overlay(rooms: [Room], origins: [Point]) -> Cells {
         fail collision(room, at, other, place.minus(origins[cell.room]))
       }
 
-      add_cell(edit cells, place, Cell { room: index, square, neighbors: room.neighbors(at) })
+      add_cell(edit cells, place, Cell {
+        room: index,
+        square,
+        neighbors: room.neighbors(at, square),
+      })
     }
   }
 
@@ -200,15 +201,15 @@ fn add_cell(edit cells: Cells, place: Point, cell: Cell) {
   kept.neighbors = combined(kept.neighbors, cell.neighbors)
 }
 
-// Where both rooms draw a neighbor it's a wall in both, or else the level is refused.
+// Where both rooms draw a neighbor it's the same wall in both, or else the level is refused.
 fn combined(first: Neighbors, second: Neighbors) -> Neighbors {
   claim every i in 0..8 {
-    result[i] == if second[i] is :empty { first[i] } else { second[i] }
+    result[i] == if second[i] is :other(:empty) { first[i] } else { second[i] }
   }
 
   var both = first
-  for i, kind in second {
-    if kind is not :empty { both[i] = kind }
+  for i, neighbor in second {
+    if neighbor is not :other(:empty) { both[i] = neighbor }
   }
 
   both

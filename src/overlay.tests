@@ -38,11 +38,27 @@ test "a room fits in another's empty corner" {
 }
 
 test "a shared wall sees both rooms" {
-  expect cells_of("|##\n|.#", "|##\n|#.", 1, 0).get(Point { x: 1, y: 0 })?.neighbors
-    == [:empty, :empty, :empty, :wall, :wall, :floor, :wall, :floor]
+  expect cells_of("|##\n|.#", "|##\n|#.", 1, 0).get(Point { x: 1, y: 0 })?.neighbors == [
+    :other(:empty),
+    :other(:empty),
+    :other(:empty),
+    :same,
+    :same,
+    :other(:floor),
+    :same,
+    :other(:floor),
+  ]
 }
 
 test "a wall that isn't shared doesn't see the room next door" {
-  expect cells_of("|.#", "|#.", 2, 0).get(Point { x: 1, y: 0 })?.neighbors
-    == [:empty, :empty, :empty, :floor, :empty, :empty, :empty, :empty]
+  expect cells_of("|.#", "|#.", 2, 0).get(Point { x: 1, y: 0 })?.neighbors == [
+    :other(:empty),
+    :other(:empty),
+    :other(:empty),
+    :other(:floor),
+    :other(:empty),
+    :other(:empty),
+    :other(:empty),
+    :other(:empty),
+  ]
 }

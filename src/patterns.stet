@@ -1,28 +1,36 @@
 // Chooses a square's tile from its neighbors.
-import ./grid { Kind, Material, Neighbors }
+import ./grid { Kind, Material, Neighbor, Neighbors }
 
-// What a pattern asks of one neighbor. It scores a point for each kind of square that it rules out.
-pub table Condition | symbol: Char | points: u8 {
-  wall              | '#'          | 3
-  floor             | '.'          | 3
-  door              | '+'          | 3
-  empty             | '_'          | 3
-  wall_or_door      | '='          | 2
-  floor_or_empty    | '-'          | 2
-  not_wall          | '!'          | 1
+// What a pattern asks of one neighbor. The less that it allows, the more it scores.
+pub table Condition | symbol: Char | half_points: u8 {
+  wall              | '#'          | 6
+  floor             | '.'          | 6
+  door              | '+'          | 6
+  empty             | '_'          | 6
+  wall_or_door      | '='          | 4
+  floor_or_empty    | '-'          | 4
+  not_wall          | '!'          | 2
   anything          | '?'          | 0
+  same              | 's'          | 8
+  different         | 'x'          | 1
 }
 
-table allows(condition: Condition, kind: Kind) -> Bool {
-  :wall           | :wall                     => true
-  :floor          | :floor                    => true
-  :door           | :door                     => true
-  :empty          | :empty                    => true
-  :wall_or_door   | :wall or :door            => true
-  :floor_or_empty | :floor or :empty          => true
-  :not_wall       | :floor or :door or :empty => true
-  :anything       | _                         => true
-  _               | _                         => false
+fn Condition.allows(self, neighbor: Neighbor, middle: Kind) -> Bool {
+  allows(self, neighbor.kind(middle), neighbor is :same)
+}
+
+table allows(condition: Condition, kind: Kind, is_same: Bool) -> Bool {
+  :wall           | :wall                     | _     => true
+  :floor          | :floor                    | _     => true
+  :door           | :door                     | _     => true
+  :empty          | :empty                    | _     => true
+  :wall_or_door   | :wall or :door            | _     => true
+  :floor_or_empty | :floor or :empty          | _     => true
+  :not_wall       | :floor or :door or :empty | _     => true
+  :anything       | _                         | _     => true
+  :same           | _                         | true  => true
+  :different      | _                         | false => true
+  _               | _                         | _     => false
 }
 
 pub table exactly(kind: Kind) -> Condition {
@@ -50,17 +58,17 @@ pub fn Pattern.matches(self, site: Site) -> Bool {
   claim result
     == (@kind == site.kind
       and @material == site.material
-      and every i in 0..8 { allows(@conditions[i], site.neighbors[i]) })
+      and every i in 0..8 { @conditions[i].allows(site.neighbors[i], @kind) })
 
   if @kind != site.kind or @material != site.material { return false }
   for i, condition in @conditions {
-    if not allows(condition, site.neighbors[i]) { return false }
+    if not condition.allows(site.neighbors[i], @kind) { return false }
   }
 
   true
 }
 
-pub fn Pattern.specificity(self) -> Int { @conditions.sum(condition => Int(condition.points)) }
+pub fn Pattern.specificity(self) -> Int { @conditions.sum(condition => Int(condition.half_points)) }
 
 // Whether the pattern at `chosen` matches, and beats all the others that do. The first wins a tie.
 pub spec fn is_best(patterns: [Pattern], site: Site, chosen: Int) -> Bool {
@@ -90,9 +98,9 @@ pub fn choose(patterns: [Pattern], site: Site) -> Size? {
   best
 }
 
-spec fn is_within(narrow: Condition, wide: Condition) -> Bool {
-  every kind in Kind.all {
-    if allows(narrow, kind) { allows(wide, kind) }
+spec fn is_within(narrow: Condition, wide: Condition, middle: Kind) -> Bool {
+  every neighbor: Neighbor {
+    if narrow.allows(neighbor, middle) { wide.allows(neighbor, middle) }
   }
 }
 
@@ -102,7 +110,7 @@ pub proof fn special_case_wins(patterns: [Pattern], site: Site, special: Size, g
   require special < patterns.size, general < patterns.size
   require patterns[special].matches(site)
   require every i in 0..8 {
-    is_within(patterns[special].conditions[i], patterns[general].conditions[i])
+    is_within(patterns[special].conditions[i], patterns[general].conditions[i], site.kind)
   }
 
   require any i in 0..8 {

@@ -11,12 +11,34 @@ fn pattern(symbols: Str) -> Pattern {
 const top_left_corner = Site {
   kind: :wall,
   material: none,
-  neighbors: [:empty, :empty, :empty, :empty, :wall, :empty, :wall, :floor],
+  neighbors: [
+    :other(:empty),
+    :other(:empty),
+    :other(:empty),
+    :other(:empty),
+    :same,
+    :other(:empty),
+    :same,
+    :other(:floor),
+  ],
 }
 
-test "a condition scores a point for each kind that it rules out" {
-  condition = each(Condition.all)
-  expect condition.points == Kind.all.count(kind => not allows(condition, kind))
+test "a condition on kinds ignores materials, and scores a point for each kind that it rules out" {
+  condition = each(Condition.all.filter(c => c is not :same | :different))
+  is_same = each(true, false)
+  expect condition.half_points == 2 * Kind.all.count(kind => not allows(condition, kind, is_same))
+}
+
+test "s scores 4 points, and x half a point" {
+  expect pattern("s???????").specificity() == pattern("!!!!????").specificity()
+  expect pattern("xx??????").specificity() == pattern("!???????").specificity()
+}
+
+test "s is a special case of the middle's kind, and ! of x around a wall" {
+  expect choose([pattern("????#???"), pattern("????s???")], top_left_corner) == 1
+  expect choose([pattern("????????"), pattern("x???????")], top_left_corner) == 1
+  expect choose([pattern("x???????"), pattern("!???????")], top_left_corner) == 1
+  expect choose([pattern("s???????"), pattern("????x???")], top_left_corner) is none
 }
 
 test "the most specific match wins, wherever it's listed" {

@@ -1,5 +1,5 @@
 // Reads a room's drawing with its legend.
-import ./grid { Kind, Material, Neighbors, Point, Side }
+import ./grid { Kind, Material, Neighbor, Neighbors, Point, Side }
 import ./syntax { Entry, Ground, Meaning, Role, Row, Section, Source }
 
 pub type Legend { entries: Map<Char, Entry>, ground: Ground? }
@@ -126,15 +126,26 @@ spec fn is_before(a: Point, b: Point) -> Bool { a.y < b.y or (a.y == b.y and a.x
 
 fn kind_at(squares: Squares, at: Point) -> Kind { squares.get(at)?.kind else :empty }
 
-pub fn Room.kind_at(self, at: Point) -> Kind { kind_at(@squares, at) }
+// How the square at (x, y) looks from `middle`.
+pub spec fn neighbor_in(squares: Squares, middle: Square, x: Int, y: Int) -> Neighbor {
+  square = grid.get_at(squares, x, y) else return :other(:empty)
+  is_same = square.kind == middle.kind and square.material == middle.material
+  if is_same { :same } else { :other(square.kind) }
+}
 
-pub fn Room.neighbors(self, at: Point) -> Neighbors {
+// The neighbors of `middle`, which is the square at `at`.
+pub fn Room.neighbors(self, at: Point, middle: Square) -> Neighbors {
   claim every i, offset in grid.neighbor_offsets {
-    result[i] == kind_in(@squares, at.x + offset.x, at.y + offset.y)
+    result[i] == neighbor_in(@squares, middle, at.x + offset.x, at.y + offset.y)
   }
 
-  var neighbors = [Kind.empty; 8]
-  for i, offset in grid.neighbor_offsets { neighbors[i] = @kind_at(at.plus(offset)) }
+  var neighbors = [Neighbor.other(:empty); 8]
+  for i, offset in grid.neighbor_offsets {
+    square = @squares.get(at.plus(offset)) else continue
+    is_same = square.kind == middle.kind and square.material == middle.material
+    neighbors[i] = if is_same { :same } else { :other(square.kind) }
+  }
+
   neighbors
 }
 

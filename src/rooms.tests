@@ -12,19 +12,46 @@ fn refusal_of(body: Str) -> Text {
   "accepted"
 }
 
+fn neighbors_of(body: Str, x: Int, y: Int) -> Neighbors {
+  room = room_of(body)
+  room.neighbors(Point { x, y }, room.squares[Point { x, y }])
+}
+
 test "a creature stands on a floor, and a space is empty" {
   room = room_of("| #\n|#g.")
   expect room.squares.size == 4
-  expect room.kind_at(Point { x: 0, y: 0 }) == :empty
-  expect room.kind_at(Point { x: 1, y: 0 }) == :wall
-  expect room.kind_at(Point { x: 1, y: 1 }) == :floor
+  expect kind_at(room.squares, Point { x: 0, y: 0 }) == :empty
+  expect kind_at(room.squares, Point { x: 1, y: 0 }) == :wall
+  expect kind_at(room.squares, Point { x: 1, y: 1 }) == :floor
   expect room.creatures == [Creature { name: "goblin", at: Point { x: 1, y: 1 } }]
 }
 
 test "neighbors are in reading order, and empty beyond the drawing" {
-  expect room_of("|#.A\n|##\n|g").neighbors(Point { x: 1, y: 1 })
-    == [:wall, :floor, :door, :wall, :empty, :floor, :empty, :empty]
-  expect room_of("|#").neighbors(Point { x: 0, y: 0 }) == [Kind.empty; 8]
+  expect neighbors_of("|#.A\n|##\n|g", 1, 1) == [
+    :same,
+    :other(:floor),
+    :other(:door),
+    :same,
+    :other(:empty),
+    :other(:floor),
+    :other(:empty),
+    :other(:empty),
+  ]
+  expect neighbors_of("|#", 0, 0) == [Neighbor.other(:empty); 8]
+}
+
+test "a neighbor is the same only if both its kind and its material are" {
+  legend = "floor ~ water\nfloor , water\ncreature e eel water\nwall W water\nfloor L lava\n"
+  expect neighbors_of("{legend}|~,e\n|W~L\n|.g", 1, 1) == [
+    :same,
+    :same,
+    :same,
+    :other(:wall),
+    :other(:floor),
+    :other(:floor),
+    :other(:floor),
+    :other(:empty),
+  ]
 }
 
 test "a room's own legend comes first" {

@@ -109,9 +109,9 @@ fn complaint(site: Site) -> Text {
   "no pattern matches this {square}. One that would, under `tile NAME for {material.value}`, is:"
 }
 
-// Draws the pattern that matches just these neighbors, ready to paste into a level.
+// Draws the pattern that matches just these kinds of neighbor, ready to paste into a level.
 fn drawing(site: Site) -> Text {
-  s = site.neighbors.map(kind => patterns.exactly(kind).symbol)
+  s = site.neighbors.map(neighbor => patterns.exactly(neighbor.kind(site.kind)).symbol)
   middle = patterns.exactly(site.kind).symbol
   "  |{s[0]}{s[1]}{s[2]}\n  |{s[3]}{middle}{s[4]}\n  |{s[5]}{s[6]}{s[7]}"
 }
