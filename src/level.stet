@@ -5,10 +5,23 @@ import ./rooms { Legend, Room }
 import ./syntax { Refusal, Row, Section, Source }
 
 pub data File { name: Text, text: Text }
-pub data Level { rooms: List<Room>, patterns: List<Pattern> }
 
-// The tiles of the squares that no pattern is needed for.
-pub const plain_tiles: List<Text> = ["empty", "floor", "door"]
+pub type Level { pub readonly rooms: List<Room>, pub readonly patterns: List<Pattern> }
+  claim are_tiles_distinct(@patterns)
+
+// The kinds of square that have a tile without any pattern. It's named after the kind.
+pub const plain_kinds: List<Kind> = [:empty, :floor, :door]
+
+fn is_reserved(tile: Str) -> Bool { plain_kinds.any(kind => kind.name == tile) }
+
+// Whether each tile's name stands for just one kind and material.
+pub spec fn are_tiles_distinct(all: [Pattern]) -> Bool {
+  every one in all {
+    not is_reserved(one.tile) and every other in all {
+      if one.tile == other.tile { one.kind == other.kind and one.material == other.material }
+    }
+  }
+}
 
 pub fn read_level(files: [File]) -> Level {
   claim if succeeds {
@@ -33,17 +46,17 @@ fn shared_legend(sections: [Section]) -> Legend {
 }
 
 // Whether the rooms are those of the sections, in the same order.
-spec fn has_rooms_of(level: Level, sections: [Section], legend: Legend) -> Bool {
+spec fn has_rooms_of(all: [Room], sections: [Section], legend: Legend) -> Bool {
   written = sections.filter(section => section.heading is :room(_))
-  level.rooms.size == written.size and every i, room in level.rooms {
+  all.size == written.size and every i, room in all {
     written[i].heading == :room(room.name) and room.is_drawn_by(written[i], legend)
   }
 }
 
 // Whether the patterns are those of the sections, in the same order, which is what settles a tie.
-spec fn has_patterns_of(level: Level, sections: [Section]) -> Bool {
+spec fn has_patterns_of(all: [Pattern], sections: [Section]) -> Bool {
   written = sections.filter(section => section.heading is :tile(_, _, _))
-  level.patterns.size == written.size and every i, pattern in level.patterns {
+  all.size == written.size and every i, pattern in all {
     written[i].heading == :tile(pattern.tile, pattern.glyph, pattern.material)
       and is_spelled(pattern, written[i].rows)
   }
@@ -63,14 +76,14 @@ spec fn is_spelled(pattern: Pattern, rows: [Row]) -> Bool {
 fn gather(sections: [Section], legend: Legend) -> Level {
   proved require legend.is_listed_in(sections)
   claim if succeeds {
-    has_rooms_of(result, sections, legend) and has_patterns_of(result, sections)
+    has_rooms_of(result.rooms, sections, legend) and has_patterns_of(result.patterns, sections)
   }
 
-  var level = Level { rooms: [], patterns: [] }, room_sources = Map<Text, Source>()
-  var first_patterns = Map<Text, (Pattern, Source)>()
+  var all_rooms = List<Room>(), room_sources = Map<Text, Source>()
+  var all_patterns = List<Pattern>(), first_patterns = Map<Text, (Pattern, Source)>()
   for done, section in sections {
-    invariant has_rooms_of(level, sections[..done], legend)
-    invariant has_patterns_of(level, sections[..done])
+    invariant has_rooms_of(all_rooms, sections[..done], legend)
+    invariant has_patterns_of(all_patterns, sections[..done])
 
     match section.heading {
       :legend => {}
@@ -85,7 +98,7 @@ fn gather(sections: [Section], legend: Legend) -> Level {
           )
         }
 
-        level.patterns.push(pattern)
+        all_patterns.push(pattern)
       }
       :room(name) => {
         if room_sources.get(name) is some(earlier) {
@@ -93,16 +106,16 @@ fn gather(sections: [Section], legend: Legend) -> Level {
         }
 
         room_sources[name] = section.source
-        level.rooms.push(rooms.read_room(name, section, legend))
+        all_rooms.push(rooms.read_room(name, section, legend))
       }
     }
   }
 
-  if level.rooms.is_empty() {
+  if all_rooms.is_empty() {
     fail Refusal { source: none, message: "the level has no rooms" }
   }
 
-  level
+  Level { rooms: all_rooms, patterns: all_patterns }
 }
 
 fn read_pattern(tile: Str, glyph: Char?, material: Material, section: Section) -> Pattern {
@@ -114,7 +127,7 @@ fn read_pattern(tile: Str, glyph: Char?, material: Material, section: Section) -
   }
 
   rows = section.rows
-  if plain_tiles.has(tile) {
+  if is_reserved(tile) {
     fail section.source.refusal("a tile can't be called {tile}, since that name is taken")
   }
 

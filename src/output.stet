@@ -3,9 +3,9 @@
 // squares, which would take far more memory than its rooms do.
 import io
 import json { Json }
-import ./grid { Area, Kind, Point }
+import ./grid { Area, Kind, Material, Point }
 import ./level
-import ./patterns
+import ./patterns { Pattern }
 import ./rooms { Creature, Door, Square }
 import ./world { World }
 
@@ -124,13 +124,14 @@ fn creature_entries(world: World) -> List<CreatureEntry> {
 
 pub fn write_map(world: World, add: fn([u8]) fails io.Error) {
   area = world.area
-  numbers = tile_numbers(world)
+  tiles = list_tiles(world)
   add("\{\n  \"width\": {area.width()},\n  \"height\": {area.height()},\n")
-  add("  \"tiles\": {json.encode(numbers.keys())},\n  \"rows\": ")
+  add("  \"tiles\": {json.encode(tiles.names)},\n")
+  add("  \"kinds\": {json.encode(tiles.kinds)},\n")
+  add("  \"materials\": {json.encode(tiles.materials)},\n  \"rows\": ")
   write_list(area.height(), "  ", add, row => {
     json.encode(List.filled_by(area.width(), column => {
-      (tile, _) = look(world, Point { x: area.left + column, y: area.top + row })
-      numbers.get(tile) else panic("every tile has a number")
+      tile_number(world, tiles, Point { x: area.left + column, y: area.top + row })
     }))
   })
 
@@ -142,14 +143,68 @@ pub fn write_map(world: World, add: fn([u8]) fails io.Error) {
   add("\n}\n")
 }
 
+// The map's three lists, which have an item for each tile, and each name's position in them.
+data Tiles {
+  names: List<Text> = [],
+  kinds: List<Text> = [],
+  materials: List<Text?> = [],
+  numbers: Map<Text, Size> = Map(),
+}
+
+// Whether the three lists say this of tile `number`.
+spec fn Tiles.say(self, number: Int, name: Str, kind: Kind, material: Material) -> Bool {
+  0 <= number < @names.size
+    and @kinds.size == @names.size
+    and @materials.size == @names.size
+    and @names[number] == name
+    and @kinds[number] == kind.name
+    and @materials[number] == material?.value
+}
+
+spec fn Tiles.has(self, name: Str, kind: Kind, material: Material) -> Bool {
+  @numbers.get(name) is some(number) and @say(number, name, kind, material)
+}
+
+spec fn Tiles.cover(self, all: [Pattern]) -> Bool {
+  @has("empty", :empty, none)
+    and @has("floor", :floor, none)
+    and @has("door", :door, none)
+    and every pattern in all { @has(pattern.tile, pattern.kind, pattern.material) }
+}
+
+fn Tiles.add(edit self, name: Str, kind: Kind, material: Material) {
+  @numbers[name] = @names.size
+  @names.push(name)
+  @kinds.push(kind.name)
+  @materials.push(material?.value)
+}
+
 // Unused tiles get numbers too, so that redrawing a room never renumbers the tile set.
-fn tile_numbers(world: World) -> Map<Text, Int> {
-  var numbers = Map<Text, Int>()
-  for tile in level.plain_tiles + world.patterns.map(pattern => pattern.tile) {
-    if not numbers.has(tile) { numbers[tile] = numbers.size }
+fn list_tiles(world: World) -> Tiles {
+  claim result.cover(world.patterns)
+
+  var tiles = Tiles {}
+  for kind in level.plain_kinds { tiles.add(kind.name, kind, none) }
+  for pattern in world.patterns {
+    if not tiles.numbers.has(pattern.tile) {
+      tiles.add(pattern.tile, pattern.kind, pattern.material)
+    }
   }
 
-  numbers
+  tiles
+}
+
+fn tile_number(world: World, tiles: Tiles, place: Point) -> Size {
+  proved require tiles.cover(world.patterns)
+
+  // The map's own lists give each square's tile the kind and the material that were drawn there.
+  claim if world.cells.get(place) is some(drawn) {
+    tiles.say(result, look(world, place).0, drawn.square.kind, drawn.square.material)
+  } else {
+    tiles.say(result, "empty", :empty, none)
+  }
+
+  tiles.numbers.get(look(world, place).0) else panic("every tile has a number")
 }
 
 fn room_entry(world: World, index: Size) -> RoomEntry {

@@ -37,6 +37,8 @@ test "the map numbers each tile once, in the order they're written" {
       "width": 5,
       "height": 3,
       "tiles": ["empty","floor","door","any","unused","lintel"],
+      "kinds": ["empty","floor","door","wall","wall","wall"],
+      "materials": [null,null,null,null,null,null],
       "rows": [
         [0,0,5,3,3],
         [1,2,2,1,1],
@@ -107,5 +109,6 @@ test "a floor or a door shows its pattern's character or else its own, and a cre
 test "floors and doors are numbered among the walls, and a creature has its floor's tile" {
   map = written(world_of(floors_and_doors), write_map)
   expect map.contains(`"tiles": ["empty","floor","door","slab","rock","mat","east"]`)
+  expect map.contains(`"kinds": ["empty","floor","door","floor","wall","floor","door"]`)
   expect map.contains("[4,3,5,6,2,1],\n    [4,3,1,4,4,3],\n    [4,3,5,6,2,1]\n")
 }

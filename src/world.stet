@@ -2,7 +2,7 @@
 // reach the output.
 import ./grid { Area, Point }
 import ./layout
-import ./level { Level }
+import ./level { Level, are_tiles_distinct }
 import ./links
 import ./overlay { Cells }
 import ./patterns { Pattern, Site }
@@ -22,6 +22,7 @@ pub type World {
   claim overlay.shows_all(@cells, @rooms, @origins, @rooms.size)
   claim overlay.adds_nothing(@cells, @rooms, @origins)
   claim overlay.all_see(@cells, @rooms, @origins, @rooms.size)
+  claim are_tiles_distinct(@patterns)
   claim are_best(@winners, @cells, @patterns)
   claim every place, _ in @cells { @area.has(place) }
   claim @area.is_touched_by(@cells.keys())
