@@ -22,11 +22,20 @@ table OwnLegend | entries: Str                   | dot: Str? | g: Str?  | r: Str
   infested      | "creature . mite\n"            | "mite"    | "goblin" | "rat"
 }
 
+// The materials that a room's own legend gives to `#`, to its ground and to the doors that it
+// lists.
+data Paint { wall: Text? = none, ground: Text? = none, door: Text? = none }
+
+// A tile with one pattern, whose nine symbols are in reading order.
+data Tile { symbols: Text, glyph: Char? = none, material: Text? = none }
+
 data Plan {
   rooms: List<Map<Spot, Char>> = [],
   legends: List<OwnLegend> = [],  // one for each room
+  paints: List<Paint> = [],       // one for each room
+  ground: Text? = none,           // the shared one
   joins: List<Join> = [],
-  patterns: List<Text> = [],
+  patterns: List<Tile> = [],
   spoiled: Char? = none,  // a door that isn't one of a proper pair
 }
 
@@ -72,12 +81,13 @@ fn corners(spots: [Spot]) -> (Spot, Spot) {
   ((xs[0], ys[0]), (xs[xs.size - 1], ys[ys.size - 1]))
 }
 
-fn random_plan(seed: u64) -> Plan {
+fn random_plan(seed: u64, has_materials: Bool) -> Plan {
   var rng = random.new(seed), plan = Plan {}
   count = 1 + rng.below(6)
   for _ in 0..count {
     plan.rooms.push(random_room(edit rng))
     plan.legends.push(OwnLegend.all[rng.below(OwnLegend.all.size)])
+    plan.paints.push(Paint {})
   }
 
   // Each room is joined to an earlier one, and any further doors make loops.
@@ -100,12 +110,57 @@ fn random_plan(seed: u64) -> Plan {
       pattern.push_char(if i == 4 { '#' } else { pick(edit rng, "#.+_=-!????????????") })
     }
 
-    plan.patterns.push(pattern)
+    plan.patterns.push(Tile { symbols: pattern })
   }
 
-  if rng.below(8) > 0 { plan.patterns.insert(rng.below(20), "????#????") }
+  if rng.below(8) > 0 {
+    plan.patterns.insert(rng.below(20), Tile { symbols: "????#????" })
+  }
+
+  for i, edit tile in plan.patterns { tile.glyph = tile_glyph(i) }
   if rng.below(8) == 0 { plan.spoil_a_door(edit rng) }
+  if has_materials { plan.add_materials(edit rng) }
   plan
+}
+
+fn maybe(edit rng: random.Rng, one_in: Int, material: Str) -> Text? {
+  if rng.below(one_in) == 0 { material } else { none }
+}
+
+// Brick and water are each used by two kinds of square, which `s` has to tell apart.
+fn Plan.add_materials(edit self, edit rng: random.Rng) {
+  @ground = maybe(edit rng, 3, "sand")
+  for edit paint in @paints {
+    paint.wall = maybe(edit rng, 4, "brick")
+    paint.ground = maybe(edit rng, 4, "brick") else maybe(edit rng, 6, "water")
+    paint.door = maybe(edit rng, 3, "iron") else maybe(edit rng, 4, "water")
+  }
+
+  for edit room in @rooms {
+    for spot in room.keys() {
+      if room[spot] == '#' { room[spot] = pick(edit rng, "#######%") }
+      if room[spot] == '.' { room[spot] = pick(edit rng, "...~~e") }
+    }
+  }
+
+  for middle in ['#', '.', '+'] {
+    for name in ["", "brick", "water", "sand", "iron"] {
+      material: Text? = if name.is_empty() { none } else { name }
+      for n in 0..4 {
+        // The first is a fallback, which the squares that need one usually get.
+        if n == 0 and rng.below(if material is none { 2 } else { 12 }) == 0 { continue }
+        symbols = List
+          .filled_by(9, i => {
+            "{if i == 4 { middle } else if n == 0 { '?' } else { pick(edit rng, "#._=-!ssxxxxx??????????????????????") }}"
+          })
+          .join("")
+        glyph: Char? = if rng.below(3) == 0 { none } else { tile_glyph(@patterns.size) }
+        @patterns.push(Tile { symbols, glyph, material })
+      }
+    }
+  }
+
+  rng.shuffle(edit @patterns)
 }
 
 // Draws a third door, a lone one, or two that can't meet.
@@ -127,7 +182,7 @@ fn Plan.spoil_a_door(edit self, edit rng: random.Rng) {
   }
 }
 
-fn tile_glyph(pattern: Int) -> Char { Char("0123456789mnopqrstuvw"[pattern]) }
+fn tile_glyph(pattern: Int) -> Char { Char.of(u32(0x100 + pattern)) else panic("it's a letter") }
 
 // For these letters, the shared legend has the wrong door, and the rooms have the right one.
 fn is_overridden(letter: Char) -> Bool { Int(letter) % 2 == 0 }
@@ -136,7 +191,9 @@ fn Plan.legend_sections(self) -> List<Text> {
   var sections: List<Text> = [
     "legend\nwall #\nfloor .\ndoor Y Y\n",
     "legend\ncreature g goblin\ncreature r rat\n",
+    "legend\nwall % brick\nfloor ~ water\ncreature e eel water\n",
   ]
+  if @ground is some(ground) { sections.push("legend\nground {ground}\n") }
   for join in @joins {
     name = if is_overridden(join.letter) { "wrong" } else { "{join.letter}" }
     sections.push("legend\ndoor {join.letter} {name}\n")
@@ -146,14 +203,20 @@ fn Plan.legend_sections(self) -> List<Text> {
 }
 
 fn Plan.tile_section(self, i: Int) -> Text {
-  p = @patterns[i]
-  "tile t{i} {tile_glyph(i)}\n|{p[..3]}\n|{p[3..6]}\n|{p[6..]}\n"
+  Tile { symbols: p, glyph, material } = @patterns[i]
+  ending = if material is some(name) { "for {name}" } else { "" }
+  "tile t{i} {glyph else ' '} {ending}\n|{p[..3]}\n|{p[3..6]}\n|{p[6..]}\n"
 }
 
 fn Plan.room_section(self, i: Int) -> Text {
   var text = "room r{i}\n{@legends[i].entries}"
+  paint = @paints[i]
+  if paint.wall is some(material) { text.add("wall # {material}\n") }
+  if paint.ground is some(material) { text.add("ground {material}\n") }
   for join in @joins {
-    if is_overridden(join.letter) { text.add("door {join.letter} {join.letter}\n") }
+    if is_overridden(join.letter) {
+      text.add("door {join.letter} {join.letter} {paint.door else ""}\n")
+    }
   }
 
   // Every other room ends with an empty row.
@@ -195,8 +258,8 @@ fn Plan.files(self, seed: u64) -> List<level.File> {
 fn kind(glyph: Char?) -> Char {
   match glyph else ' ' {
     ' ' => '_'
-    '#' => '#'
-    '.' | 'g' | 'r' => '.'
+    '#' | '%' => '#'
+    '.' | '~' | 'g' | 'r' | 'e' => '.'
     else => '+'
   }
 }
@@ -230,21 +293,46 @@ fn place(joins: [Join], start: Int) -> Map<Int, Spot>? {
   origins
 }
 
-// The position of the pattern for a wall, given the rooms that draw it.
-fn best_pattern(patterns: [Text], owners: [Map<Spot, Char>], x: Int, y: Int) -> Int? {
-  around = List.filled_by(
-    9,
-    i => kind(owners.filter_map(room => copy room.get((x + i % 3 - 1, y + i / 3 - 1))).first()),
+// A square's kind, as a pattern's symbol, and its material.
+type Stuff = (Char, Text?)
+
+fn Plan.stuff(self, room: Int, glyph: Char) -> Stuff {
+  paint = @paints[room]
+  (
+    kind(glyph),
+    match glyph {
+      '%' => "brick"
+      '~' | 'e' => "water"
+      '#' => paint.wall
+      '.' | 'g' | 'r' => paint.ground else @ground
+      else => if is_overridden(glyph) { paint.door } else { none }
+    },
   )
-  var ranked = List<(Int, Int)>()
-  for index, pattern in patterns {
-    allowed = pattern.char_list().map(kinds)
-    if List.filled_by(9, i => allowed[i].contains("{around[i]}")).all(fits => fits) {
-      ranked.push((allowed.sum(each_kinds => each_kinds.size), index))
-    }
+}
+
+// What a symbol scores for a neighbor, or none if it doesn't match.
+fn points(symbol: Char, neighbor: Stuff, middle: Stuff) -> F64? {
+  (fits, score) = match symbol {
+    's' => (neighbor == middle, 4.0)
+    'x' => (neighbor != middle, 0.5)
+    else => (kinds(symbol).contains("{neighbor.0}"), F64(4 - kinds(symbol).size))
   }
 
-  (try ranked.min()).1
+  if fits { score } else { none }
+}
+
+// The position of the pattern for the middle of nine squares.
+fn best_pattern(patterns: [Tile], around: [Stuff]) -> Int? {
+  var ranked = List<(Int, F64)>()
+  for index, pattern in patterns {
+    if (Char(pattern.symbols[4]), pattern.material) != around[4] { continue }
+    scores = [0, 1, 2, 3, 5, 6, 7, 8].filter_map(
+      i => points(Char(pattern.symbols[i]), around[i], around[4])
+    )
+    if scores.size == 8 { ranked.push((index, scores.sum())) }
+  }
+
+  (try ranked.sorted_by(((_, score)) => -score).first()).0
 }
 
 data RoomLine is Json { name: Text, x: Int, y: Int, width: Int, height: Int }
@@ -255,6 +343,8 @@ data MapFile is Json {
   width: Int = 0,
   height: Int = 0,
   tiles: List<Text> = [],
+  kinds: List<Text> = [],
+  materials: List<Text?> = [],
   rows: List<List<Int>> = [],
   rooms: List<RoomLine> = [],
   doors: List<DoorLine> = [],
@@ -268,6 +358,7 @@ type Outcome =
   | apart(room: Int)
   | open_loop
   | collision
+  | walls_differ
   | no_pattern
   | built(Picture, shares_a_wall: Bool)
 
@@ -289,30 +380,43 @@ fn modeled(plan: Plan) -> Outcome {
   ((left, top), (right, bottom)) = corners(unshifted.flat_map(room => room.keys()))
   placed = unshifted.map(room => moved(room, (-left, -top)))
   var picture = listed(plan, placed), shares_a_wall = false, lacks_a_pattern = false
+  var walls_differ = false
   picture.map.width = right - left + 1
   picture.map.height = bottom - top + 1
   for y in 0..picture.map.height {
     var line = "", row = List<Int>()
     for x in 0..picture.map.width {
-      owners = placed.filter(room => room.has((x, y)))
-      if owners.size > 1 and owners.any(room => room[(x, y)] != '#') { return :collision }
-      if owners.size > 1 { shares_a_wall = true }
-      glyph = if owners.is_empty() { ' ' } else { owners[0][(x, y)] }
-      if glyph == '#' {
-        pattern = best_pattern(plan.patterns, owners, x, y) else {
-          lacks_a_pattern = true
-          continue
-        }
+      owners = List.filled_by(placed.size, i => i).filter(i => placed[i].has((x, y)))
+      owner = owners.first() else {
+        line.push(' ')
+        row.push(0)
+        continue
+      }
 
-        line.push_char(tile_glyph(pattern))
-        row.push(3 + pattern)
+      glyph = placed[owner][(x, y)]
+      (middle, material) = plan.stuff(owner, glyph)
+      if owners.size > 1 {
+        drawn = owners.map(i => plan.stuff(i, placed[i][(x, y)]))
+        if drawn.any(stuff => stuff.0 != '#') { return :collision }
+        if drawn.any(stuff => stuff.1 != material) { walls_differ = true }
+        shares_a_wall = true
+      }
+
+      around = List.filled_by(9, n => {
+        spot = (x + n % 3 - 1, y + n / 3 - 1)
+        i = owners.first_where(each_owner => placed[each_owner].has(spot)) else return ('_', none)
+        plan.stuff(i, placed[i][spot])
+      })
+
+      if best_pattern(plan.patterns, around) is some(best) {
+        shown = plan.patterns[best].glyph else if middle == '#' { '#' } else { glyph }
+        line.push_char(if plan.legends[owner].creature(glyph) is none { shown } else { glyph })
+        row.push(3 + best)
+      } else if middle == '#' or material is not none {
+        lacks_a_pattern = true
       } else {
         line.push_char(glyph)
-        row.push(match kind(glyph) {
-          '_' => 0
-          '.' => 1
-          else => 2
-        })
+        row.push(if middle == '.' { 1 } else { 2 })
       }
     }
 
@@ -320,6 +424,7 @@ fn modeled(plan: Plan) -> Outcome {
     picture.map.rows.push(row)
   }
 
+  if walls_differ { return :walls_differ }
   if lacks_a_pattern { :no_pattern } else { :built(picture, shares_a_wall) }
 }
 
@@ -329,8 +434,25 @@ fn moved(room: Map<Spot, Char>, by: Spot) -> Map<Spot, Char> {
 
 // The lists of tiles, rooms, doors and creatures, once the rooms are in their places on the map.
 fn listed(plan: Plan, placed: [Map<Spot, Char>]) -> Picture {
-  var picture = Picture { map: MapFile { tiles: ["empty", "floor", "door"] } }
-  for i in 0..plan.patterns.size { picture.map.tiles.push("t{i}") }
+  var picture = Picture {
+    map: MapFile {
+      tiles: ["empty", "floor", "door"],
+      kinds: ["empty", "floor", "door"],
+      materials: [none, none, none],
+    },
+  }
+
+  for i, tile in plan.patterns {
+    picture.map.tiles.push("t{i}")
+    picture.map.kinds.push(match tile.symbols[4] {
+      '#' => "wall"
+      '.' => "floor"
+      else => "door"
+    })
+
+    picture.map.materials.push(tile.material)
+  }
+
   for i, squares in placed {
     room = "r{i}"
     ((left, top), (right, bottom)) = corners(squares.keys())
@@ -361,6 +483,7 @@ fn OwnLegend.creature(self, glyph: Char) -> Str? {
     '.' => @dot
     'g' => @g
     'r' => @r
+    'e' => "eel"
     else => none
   }
 }
@@ -413,9 +536,10 @@ const door_faults: List<Text> = ["nowhere", "a third time", "already in this roo
 
 test "the compiler agrees with the model" {
   set_time_limit(120s)
+  has_materials = each(false, true)
   var seen = Map<Text, Int>()
   for seed in 0..8000 {
-    plan = random_plan(u64(seed))
+    plan = random_plan(u64(seed), has_materials)
     files = plan.files(u64(seed))
     match modeled(plan) {
       :unpaired(letter) => {
@@ -437,6 +561,12 @@ test "the compiler agrees with the model" {
         expect refusal_of(files).contains("lands on")
         seen.increment("collision")
       }
+      :walls_differ => {
+        message = refusal_of(files)
+        expect message.contains("wall of brick in room")
+          and message.contains("wall with no material in room")
+        seen.increment("walls differ")
+      }
       :no_pattern => {
         expect refusal_of(files).starts_with("no pattern matches")
         seen.increment("no pattern")
@@ -449,16 +579,18 @@ test "the compiler agrees with the model" {
     }
   }
 
-  expect seen.size == 11 and seen.all((_, count) => count >= 10)
+  expect seen.size == (if has_materials { 12 } else { 11 }) and seen.all((_, count) => count >= 10)
 }
 
 // Changes one character of a valid level, or cuts the level off there.
 test "a damaged level is compiled or refused, and never panics" (
   seed: u64,
+  has_materials: Bool,
   position: u16,
   new: Char?,
 ) {
-  var chars = random_plan(seed).files(seed).map(file => file.text).join("").char_list()
+  var chars =
+    random_plan(seed, has_materials).files(seed).map(file => file.text).join("").char_list()
   index = chars.size - 1 - Int(position) % chars.size
   if new is some(c) { chars[index] = c } else { chars.truncate(index) }
   _ = refusal_of([level.File { name: "a", text: chars.map(c => "{c}").join("") }])
