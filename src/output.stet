@@ -53,9 +53,9 @@ fn look(world: World, place: Point) -> (Str, Char) {
     result.0 == "empty" and result.1 == ' '
   }
 
-  cell = world.cells.get(place) else return ("empty", ' ')
-  square = cell.square
-  pattern = world.patterns[world.winners.get(place) else return (square.kind.name, square.glyph)]
+  index = world.cells.position(place) else return ("empty", ' ')
+  square = world.cells.value_at(index).square
+  pattern = world.patterns[world.winners[index] else return (square.kind.name, square.glyph)]
   if square.has_creature { return (pattern.tile, square.glyph) }
   (pattern.tile, pattern.glyph else if square.kind is :wall { '#' } else { square.glyph })
 }

@@ -60,12 +60,12 @@ pub fn Pattern.matches(self, site: Site) -> Bool {
       and @material == site.material
       and every i in 0..8 { @conditions[i].allows(site.neighbors[i], @kind) })
 
-  if @kind != site.kind or @material != site.material { return false }
+  if @kind != site.kind { return false }
   for i, condition in @conditions {
     if not condition.allows(site.neighbors[i], @kind) { return false }
   }
 
-  true
+  @material == site.material
 }
 
 pub fn Pattern.specificity(self) -> Int { @conditions.sum(condition => Int(condition.half_points)) }

@@ -13,7 +13,7 @@ pub type World {
   pub readonly patterns: List<Pattern>,
   pub readonly origins: List<Point>,  // one for each room
   pub readonly cells: Cells,
-  pub readonly winners: Map<Point, Size>,  // positions in `patterns`, for squares that have one
+  pub readonly winners: List<Size?>,  // for each cell in turn, a position in `patterns`
   pub readonly area: Area,
 }
   claim links.are_paired(@rooms) and layout.are_connected(@rooms)
@@ -27,14 +27,17 @@ pub type World {
   claim every place, _ in @cells { @area.has(place) }
   claim @area.is_touched_by(@cells.keys())
 
-// Whether each square has its best pattern, unless none matches and it can do without.
-spec fn are_best(winners: Map<Point, Size>, cells: Cells, all: [Pattern]) -> Bool {
-  every place, cell in cells {
-    if winners.get(place) is some(chosen) {
-      patterns.is_best(all, cell.site(), chosen)
-    } else {
-      cell.site().has_plain_tile() and every pattern in all { not pattern.matches(cell.site()) }
-    }
+spec fn are_best(winners: [Size?], cells: Cells, all: [Pattern]) -> Bool {
+  winners.size == cells.size
+    and every i, winner in winners { is_winner(winner, cells.value_at(i).site(), all) }
+}
+
+// Whether it's the site's best pattern, or else none matches and the site can do without.
+spec fn is_winner(winner: Size?, site: Site, all: [Pattern]) -> Bool {
+  if winner is some(chosen) {
+    patterns.is_best(all, site, chosen)
+  } else {
+    site.has_plain_tile() and every pattern in all { not pattern.matches(site) }
   }
 }
 
@@ -85,19 +88,27 @@ pub fn compile(take level: Level) -> World {
   World { rooms: level.rooms, patterns: level.patterns, origins, cells, winners, area }
 }
 
-fn choose_patterns(level: Level, origins: [Point], cells: Cells) -> Map<Point, Size> {
+fn choose_patterns(level: Level, origins: [Point], cells: Cells) -> List<Size?> {
   claim if succeeds { are_best(result, cells, level.patterns) }
   claim succeeds == every _, cell in cells { has_tile(cell.site(), level.patterns) }
 
-  var winners = Map<Point, Size>()
+  // Most squares are floors, so don't try each of them against a tile set that only has walls.
+  has_only_walls = level.patterns.all(pattern => pattern.kind is :wall)
+  var winners = List<Size?>()
   for place, cell in cells {
     site = cell.site()
-    if patterns.choose(level.patterns, site) is some(chosen) {
-      winners[place] = chosen
-    } else if not site.has_plain_tile() {
+    winner = if has_only_walls and site.kind is not :wall {
+      none
+    } else {
+      patterns.choose(level.patterns, site)
+    }
+
+    if winner is none and not site.has_plain_tile() {
       source = level.rooms[cell.room].source_of(place.minus(origins[cell.room]))
       fail source.refusal("{complaint(site)}\n{drawing(site)}")
     }
+
+    winners.push(winner)
   }
 
   winners

@@ -3,7 +3,7 @@ import ./helpers { level_of }
 const any_wall = "tile any\n|???\n|?#?\n|???\n"
 
 fn tile_at(world: World, x: Int, y: Int) -> Text? {
-  world.patterns[try world.winners.get(Point { x, y })].tile
+  world.patterns[try world.winners[try world.cells.position(Point { x, y })]].tile
 }
 
 fn refusal_of(text: Str) -> Text {
