@@ -12,7 +12,7 @@ pub type Level { pub readonly rooms: List<Room>, pub readonly patterns: List<Pat
 // The kinds of square that have a tile without any pattern. It's named after the kind.
 pub const plain_kinds: List<Kind> = [:empty, :floor, :door]
 
-fn is_reserved(tile: Str) -> Bool { plain_kinds.any(kind => kind.name == tile) }
+pub fn is_reserved(tile: Str) -> Bool { plain_kinds.any(kind => kind.name == tile) }
 
 // Whether each tile's name stands for just one kind and material.
 pub spec fn are_tiles_distinct(all: [Pattern]) -> Bool {
@@ -84,6 +84,12 @@ fn gather(sections: [Section], legend: Legend) -> Level {
   for done, section in sections {
     invariant has_rooms_of(all_rooms, sections[..done], legend)
     invariant has_patterns_of(all_patterns, sections[..done])
+    invariant every pattern in all_patterns {
+      not is_reserved(pattern.tile)
+        and first_patterns.get(pattern.tile) is some((first, _))
+        and first.kind == pattern.kind
+        and first.material == pattern.material
+    }
 
     match section.heading {
       :legend => {}
@@ -125,6 +131,8 @@ fn read_pattern(tile: Str, glyph: Char?, material: Material, section: Section) -
       and result.material == material
       and is_spelled(result, section.rows)
   }
+
+  claim if succeeds { not is_reserved(tile) }
 
   rows = section.rows
   if is_reserved(tile) {

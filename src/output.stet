@@ -184,8 +184,23 @@ fn list_tiles(world: World) -> Tiles {
   claim result.cover(world.patterns)
 
   var tiles = Tiles {}
-  for kind in level.plain_kinds { tiles.add(kind.name, kind, none) }
-  for pattern in world.patterns {
+  for done, kind in level.plain_kinds {
+    invariant tiles.kinds.size == tiles.names.size and tiles.materials.size == tiles.names.size
+    invariant every i in 0..done {
+      tiles.has(level.plain_kinds[i].name, level.plain_kinds[i], none)
+    }
+
+    invariant every name, _ in tiles.numbers { level.is_reserved(name) }
+
+    tiles.add(kind.name, kind, none)
+  }
+
+  for done, pattern in world.patterns {
+    invariant tiles.cover(world.patterns[..done])
+    invariant every name, _ in tiles.numbers {
+      level.is_reserved(name) or any i in 0..done { world.patterns[i].tile == name }
+    }
+
     if not tiles.numbers.has(pattern.tile) {
       tiles.add(pattern.tile, pattern.kind, pattern.material)
     }

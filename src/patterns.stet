@@ -104,6 +104,20 @@ spec fn is_within(narrow: Condition, wide: Condition, middle: Kind) -> Bool {
   }
 }
 
+// So the rule below has something to say about `s` and `x`.
+claim every middle: Kind { is_within(:same, exactly(middle), middle) }
+claim is_within(:not_wall, :different, :wall) and is_within(:empty, :different, :floor)
+
+proof fn narrower_scores_more(narrow: Condition, wide: Condition, middle: Kind) {
+  require is_within(narrow, wide, middle)
+  claim narrow == wide or narrow.half_points > wide.half_points
+
+  prove if narrow.allows(:same, middle) { wide.allows(:same, middle) }
+  prove every kind in Kind.all {
+    if narrow.allows(:other(kind), middle) { wide.allows(:other(kind), middle) }
+  }
+}
+
 // A pattern that's written for a special case is never hidden by a more general one, wherever the
 // two stand in the list.
 pub proof fn special_case_wins(patterns: [Pattern], site: Site, special: Size, general: Size) {
@@ -118,4 +132,11 @@ pub proof fn special_case_wins(patterns: [Pattern], site: Site, special: Size, g
   }
 
   claim not is_best(patterns, site, general)
+
+  (narrow, wide) = (patterns[special].conditions, patterns[general].conditions)
+  prove every i in 0..8 {
+    narrow[i] == wide[i] or narrow[i].half_points > wide[i].half_points
+  } by {
+    narrower_scores_more(narrow[i], wide[i], site.kind)
+  }
 }
