@@ -82,7 +82,6 @@ fn gather(sections: [Section], legend: Legend) -> Level {
   var all_rooms = List<Room>(), room_sources = Map<Text, Source>()
   var all_patterns = List<Pattern>(), first_patterns = Map<Text, (Pattern, Source)>()
   for done, section in sections {
-    invariant has_rooms_of(all_rooms, sections[..done], legend)
     invariant has_patterns_of(all_patterns, sections[..done])
     invariant every pattern in all_patterns {
       not is_reserved(pattern.tile)

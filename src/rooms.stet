@@ -67,11 +67,7 @@ fn Legend.add_all(edit self, entries: [Entry]) {
     every entry in entries { @meaning(entry.glyph) == entry.meaning }
   }
 
-  for done, entry in entries {
-    invariant every glyph: Char {
-      @meaning(glyph) == ((old self).meaning(glyph) else listed_meaning(entries[..done], glyph))
-    }
-
+  for entry in entries {
     earlier = @entries.get_or_insert(entry.glyph, entry)
     if earlier.meaning != entry.meaning {
       fail entry.source.refusal("`{entry.glyph}` has another meaning at {earlier.source.text()}")
