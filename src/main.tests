@@ -146,3 +146,13 @@ test "the example compiles to its preview" with scenarios {
     expect run_command("tiles keep") == CommandResult { stdout: example_preview.utf8_lossy() }
   })
 }
+
+const example_baths: [u8] = embed "../examples/baths.level"
+const baths_preview: [u8] = embed "../examples/baths.preview"
+
+test "the example with materials compiles to its preview" with scenarios {
+  with_tool(() => {
+    write_file("baths", example_baths)
+    expect run_command("baths") == CommandResult { stdout: baths_preview.utf8_lossy() }
+  })
+}
