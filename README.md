@@ -1,6 +1,6 @@
 # levelmap
 
-Compiles game rooms that are drawn in characters into tile data. It picks each wall's tile from your
+Compiles game rooms that are drawn in characters into tile data. It picks each square's tile from your
 patterns, joins the rooms at doors with the same name, and writes a world map, a creature list and a
 text preview.
 
@@ -67,24 +67,84 @@ room, and override the shared ones. A space is empty, and a creature stands on f
 **Doors.** Each name is used by exactly two doors, in different rooms. A door has floor behind it and
 nothing in front, which is the way it faces. For a wide doorway, draw several pairs side by side.
 
-**Tiles.** `tile NAME CHARACTER` is followed by a 3 by 3 pattern with the wall in its middle. The
-character is for the preview, and is `#` if you leave it out. A tile can have several patterns. Of
-those that match a wall, the one with the most points wins, and the earlier one wins a tie. A wall that
-nothing matches is refused.
+**Tiles.** `tile NAME CHARACTER` is followed by a 3 by 3 pattern. Its middle is `#`, `.` or `+`, and
+says whether it's for walls, floors or doors. Of the patterns that match a square, the one with the most
+points wins, and the earlier one wins a tie. A tile can have several patterns, all for the same kind and
+material, and a pattern that no square uses is fine.
 
 | Symbol | The neighbor is | Points |
 |-|-|-|
+| `s` | of the middle's kind, with its material, or like it with none | 4 |
 | `#` `.` `+` `_` | a wall, a floor, a door, empty | 3 |
 | `=` | a wall or a door | 2 |
 | `-` | a floor or empty | 2 |
 | `!` | not a wall | 1 |
+| `x` | anything that `s` isn't, including empty | ½ |
 | `?` | anything | 0 |
+
+Only `s` and `x` look at materials. A floor or a door sees only its own room's drawing, so a door has
+empty space in front of it, and a middle row of `.+_` picks out those that face east.
+
+A floor or a door with no material keeps the plain tile if no pattern matches it. Any other square that
+nothing matches is refused, which catches a misspelled material. The message draws a pattern that would do.
+
+The tile's character is for the preview. If you leave it out, a wall shows as `#`, and a floor or a door
+as you drew it. A creature always shows as itself, and the map has its floor's tile there.
+
+## Materials
+Any legend entry may end with a material, which is a name of your choice. A heading that ends with
+`for MATERIAL` makes a pattern for just that material. Without `for`, it's just for squares with none.
+
+```
+legend
+  ground marble
+  wall % brick
+  floor .
+  floor ~ water
+  door A gate iron
+  creature e eel water
+
+tile pool for water
+  |???
+  |?.?
+  |???
+
+tile shore ≈ for water
+  |?x?
+  |?.?
+  |?s?
+```
+
+- A creature's material is that of the floor under it.
+- `ground` gives its material to every floor and creature whose own entry names none, whether that entry
+  is shared or a room's. A room's `ground` overrides the shared one. Two different grounds in one room,
+  or in the shared legend, are refused.
+- Rooms may share a wall only if they all give it the same material, or all give it none.
+- Paired doors may differ in material.
+
+`tmp/main examples/baths.level` has a pool, walls of stone and of brick, and doors that face each way:
+
+```
+████████████
+█..........█▒▒▒▒▒▒▒
+█..≈≈≈≈≈≈..█▒,,,,,▒
+█..~~e~~~..><,,@,,▒
+█...~~~~...█▒,,,,,▒
+█..........█▒▒▒▒▒▒▒
+███v████████
+ ▒▒^▒▒▒▒
+ ▒.....▒
+ ▒▒▒▒▒▒▒
+```
 
 ## What it writes
 (0, 0) is the world's top left corner, x grows to the east and y to the south.
-- **world.json** has the `width` and `height`, the names of the `tiles`, and `rows` of positions in that
-  list. 0 is empty, 1 is floor, 2 is a door, and your tiles follow in the order they're written. It also
-  lists the `rooms` (`name`, `x`, `y`, `width`, `height`) and `doors` (`name`, `room`, `x`, `y`, `facing`).
+- **world.json** has the `width` and `height`, the names of the `tiles`, and `rows` of positions in
+  that list. 0 is empty, 1 is plain floor, 2 is a plain door, and your tiles follow in the order
+  they're written. Two more lists are as long as `tiles`, and in its order: `kinds` has "empty",
+  "wall", "floor" or "door", so the game knows what's solid, and `materials` has a name or null. It
+  also lists the `rooms` (`name`, `x`, `y`, `width`, `height`) and `doors` (`name`, `room`, `x`, `y`,
+  `facing`).
 - **creatures.json** lists each creature's `name`, `room`, `x` and `y`.
 - **preview.txt** has one character for each square.
 
@@ -92,22 +152,27 @@ nothing matches is refused.
 Proved, once the files have been split into sections:
 - **Reading.** The level has its sections' rooms and patterns, in their order. Each room has just the
   squares, creatures and doors that its drawing and the legends give it, with its own entries first.
-  Each door has floor behind it and nothing in front.
+  Each square has its entry's material, or if a floor's names none, the room's ground or the shared
+  one. All of a tile's patterns have one kind and material. Each door has floor behind it and nothing
+  in front.
 - **Doors.** Each door has one partner, in another room, and they end up side by side, facing each other.
-- **Squares.** Rooms share nothing but walls. The compiled world has the level's own rooms and patterns,
-  every square that was drawn, and no others.
-- **Tiles.** A wall's neighbors are what the rooms that draw it have around it. It gets the matching
-  pattern with the most points, and the earliest in a tie. A pattern for a special case is never hidden
-  by a more general one.
+- **Squares.** Rooms share nothing but walls that they agree on the material of. The compiled world has
+  the level's own rooms and patterns, every square that was drawn, and no others.
+- **Tiles.** A square's neighbors are what the rooms that draw it have around it. Of the patterns for
+  its kind and material, it gets the matching one with the most points, and the earliest in a tie. It
+  keeps a plain tile only if it's a floor or a door with no material that nothing matches. A pattern
+  for a special case is never hidden by a more general one, with `s` and `x` too. That compares the two
+  symbol by symbol: the special one allows no more at any neighbor, and less at one.
 - **Loops.** A loop is only blamed if there's no way to line up all the doors. The doors that are picked
   out are the level's own, and can't all be lined up wherever the rooms go. The distance that's found is
   how far the last one misses by. At most 100 broken loops are searched for.
 - **No wrong refusals.** Once it has been read, a level is refused only if a door isn't one of a proper
-  pair, a room stands apart, the doors can't all be lined up, rooms would share more than walls, or a
-  wall has no matching pattern.
-- **What's handed to the writers.** Each square has its own tile and character. Each creature and door
-  is listed once, where it was drawn, on a floor or a door of the map. The map and each room's rectangle
-  fit tightly around their squares.
+  pair, a room stands apart, the doors can't all be lined up, rooms would share more than walls of one
+  material, or a square that needs a pattern has none that matches.
+- **What's handed to the writers.** Each square has its own tile and character. At that tile's number,
+  `kinds` and `materials` have the kind and the material that were drawn there. Each creature and door
+  is listed once, where it was drawn, on a floor or a door of the map. The map and each room's
+  rectangle fit tightly around their squares.
 - **Saving.** No file is written unless the level has compiled, and what's saved is that level's world.
   With `--out`, a run only succeeds if its save to that folder did.
 
@@ -120,16 +185,19 @@ and random levels.
 Only tested:
 - Splitting the files into sections and keeping those in the files' order. That the files are handed
   over in the command line's order is proved.
+- That two grounds in one room are refused.
 - That a level is refused while it's being read only for a real fault, and the words and places in
   every message.
 - What each pattern symbol allows, and its points. The proofs take those from the program's own tables.
 - That a refused loop has no door that it could do without, and that a short one is found around one
   misplaced door in a grid. It isn't always the shortest.
-- Numbering the tiles, and writing the squares and lists as JSON and text.
+- The order of the tiles' numbers, and writing the squares and lists as JSON and text.
 - That a level's own files aren't overwritten, that a disk with no room for the new files leaves the old
   ones, that an interrupted save leaves each file whole, and that two runs at once don't mix their files.
-- Size. 10,000 rooms (1.4 million squares) take under a second. Memory is about 200 bytes a drawn square.
+- Size. 10,000 rooms (1.4 million squares) take under a second. Memory is about 220 bytes a drawn
+  square. A large set of wall patterns doesn't slow the floors down.
 
-All three files, or the reason for a refusal, are compared with a plain model on 8,000 random levels.
-Those have ragged rooms with margins, rooms with their own legends, spoiled doors and missing patterns,
-and are spread over several files.
+All three files, or the reason for a refusal, are compared with a plain model on 8,000 random levels,
+and on the same again with materials, grounds and patterns for floors and doors. They have ragged rooms
+with margins, rooms with their own legends, spoiled doors and missing patterns, and are spread over
+several files.
