@@ -195,7 +195,7 @@ Only tested:
 - That a level's own files aren't overwritten, that a disk with no room for the new files leaves the old
   ones, that an interrupted save leaves each file whole, and that two runs at once don't mix their files.
 - Size. 10,000 rooms (1.4 million squares) take under a second. Memory is about 220 bytes a drawn
-  square. A large set of wall patterns doesn't slow the floors down.
+  square. Patterns for other kinds and materials don't slow a square down.
 
 All three files, or the reason for a refusal, are compared with a plain model on 8,000 random levels,
 and on the same again with materials, grounds and patterns for floors and doors. They have ragged rooms

@@ -80,16 +80,60 @@ pub spec fn is_best(patterns: [Pattern], site: Site, chosen: Int) -> Bool {
   }
 }
 
+// The positions of the patterns for each kind and material, so that a square only tries its own.
+pub type Groups = Map<(Kind, Material), List<Size>>
+
+// Whether each of the first `count` patterns is in its group, and each group is in order.
+pub spec fn are_grouped(patterns: [Pattern], groups: Groups, count: Int) -> Bool {
+  count <= patterns.size
+    and (every i in 0..count {
+      groups.get((patterns[i].kind, patterns[i].material)) is some(group) and group.has(i)
+    })
+    and every _, group in groups {
+      every j, position in group {
+        position < count and every i in 0..j { group[i] < position }
+      }
+    }
+}
+
+pub fn grouped(patterns: [Pattern]) -> Groups {
+  claim are_grouped(patterns, result, patterns.size)
+
+  var groups = Groups()
+  for i, pattern in patterns {
+    invariant are_grouped(patterns, groups, i)
+
+    groups.get_or_insert((pattern.kind, pattern.material), []).push(i)
+  }
+
+  groups
+}
+
 // Returns the position of the most specific pattern that matches.
-pub fn choose(patterns: [Pattern], site: Site) -> Size? {
+pub fn choose(patterns: [Pattern], groups: Groups, site: Site) -> Size? {
+  proved require are_grouped(patterns, groups, patterns.size)
   claim (result is none) == every pattern in patterns { not pattern.matches(site) }
   claim if result is some(chosen) { is_best(patterns, site, chosen) }
 
-  var best: Size? = none
-  for i, pattern in patterns {
-    invariant (best is none) == every j in 0..i { not patterns[j].matches(site) }
-    invariant if best is some(chosen) { is_best(patterns[..i], site, chosen) }
+  group = try groups.get((site.kind, site.material))
+  prove every i, pattern in patterns {
+    if pattern.matches(site) { group.has(i) }
+  }
 
+  var best: Size? = none
+  for done, i in group {
+    invariant (best is none) == every d in 0..done { not patterns[group[d]].matches(site) }
+    invariant if best is some(chosen) {
+      group[..done].has(chosen) and patterns[chosen].matches(site) and every d in 0..done {
+        if patterns[group[d]].matches(site) {
+          patterns[group[d]].specificity() < patterns[chosen].specificity()
+            or (patterns[group[d]].specificity() == patterns[chosen].specificity()
+              and chosen <= group[d])
+        }
+      }
+    }
+
+    pattern = patterns[i]
     if not pattern.matches(site) { continue }
     if best is some(chosen) and patterns[chosen].specificity() >= pattern.specificity() { continue }
     best = i

@@ -8,6 +8,8 @@ fn pattern(symbols: Str) -> Pattern {
   Pattern { tile: symbols, glyph: none, kind: :wall, material: none, conditions }
 }
 
+fn best_of(all: [Pattern], site: Site) -> Size? { choose(all, grouped(all), site) }
+
 const top_left_corner = Site {
   kind: :wall,
   material: none,
@@ -35,36 +37,36 @@ test "s scores 4 points, and x half a point" {
 }
 
 test "s is a special case of the middle's kind, and ! of x around a wall" {
-  expect choose([pattern("????#???"), pattern("????s???")], top_left_corner) == 1
-  expect choose([pattern("????????"), pattern("x???????")], top_left_corner) == 1
-  expect choose([pattern("x???????"), pattern("!???????")], top_left_corner) == 1
-  expect choose([pattern("s???????"), pattern("????x???")], top_left_corner) is none
+  expect best_of([pattern("????#???"), pattern("????s???")], top_left_corner) == 1
+  expect best_of([pattern("????????"), pattern("x???????")], top_left_corner) == 1
+  expect best_of([pattern("x???????"), pattern("!???????")], top_left_corner) == 1
+  expect best_of([pattern("s???????"), pattern("????x???")], top_left_corner) is none
 }
 
 test "the most specific match wins, wherever it's listed" {
   fallback = pattern("????????")
   edge = pattern("????#???")
   corner = pattern("?-?-#?#?")
-  expect choose([fallback, edge, corner], top_left_corner) == 2
-  expect choose([corner, edge, fallback], top_left_corner) == 0
-  expect choose([fallback, edge], top_left_corner) == 1
+  expect best_of([fallback, edge, corner], top_left_corner) == 2
+  expect best_of([corner, edge, fallback], top_left_corner) == 0
+  expect best_of([fallback, edge], top_left_corner) == 1
 }
 
 test "a more specific pattern that doesn't match is passed over" {
-  expect choose([pattern("____#_#_"), pattern("????????")], top_left_corner) == 1
+  expect best_of([pattern("____#_#_"), pattern("????????")], top_left_corner) == 1
 }
 
 test "an exact symbol beats a loose one" {
-  expect choose([pattern("?!??????"), pattern("?-??????"), pattern("?_??????")], top_left_corner)
+  expect best_of([pattern("?!??????"), pattern("?-??????"), pattern("?_??????")], top_left_corner)
     == 2
 }
 
 test "the first of two equally specific patterns wins" {
-  expect choose([pattern("????#???"), pattern("??????#?")], top_left_corner) == 0
-  expect choose([pattern("??????#?"), pattern("????#???")], top_left_corner) == 0
+  expect best_of([pattern("????#???"), pattern("??????#?")], top_left_corner) == 0
+  expect best_of([pattern("??????#?"), pattern("????#???")], top_left_corner) == 0
 }
 
 test "there's no choice if nothing matches" {
-  expect choose([], top_left_corner) is none
-  expect choose([pattern("#???????")], top_left_corner) is none
+  expect best_of([], top_left_corner) is none
+  expect best_of([pattern("#???????")], top_left_corner) is none
 }

@@ -92,17 +92,11 @@ fn choose_patterns(level: Level, origins: [Point], cells: Cells) -> List<Size?> 
   claim if succeeds { are_best(result, cells, level.patterns) }
   claim succeeds == every _, cell in cells { has_tile(cell.site(), level.patterns) }
 
-  // Most squares are floors, so don't try each of them against a tile set that only has walls.
-  has_only_walls = level.patterns.all(pattern => pattern.kind is :wall)
+  groups = patterns.grouped(level.patterns)
   var winners = List<Size?>()
   for place, cell in cells {
     site = cell.site()
-    winner = if has_only_walls and site.kind is not :wall {
-      none
-    } else {
-      patterns.choose(level.patterns, site)
-    }
-
+    winner = patterns.choose(level.patterns, groups, site)
     if winner is none and not site.has_plain_tile() {
       source = level.rooms[cell.room].source_of(place.minus(origins[cell.room]))
       fail source.refusal("{complaint(site)}\n{drawing(site)}")

@@ -40,7 +40,12 @@ assert with_many < 5 * with_one, f"{with_many:.2f} s with many patterns, {with_o
 tiles = rock + tile("moss for moss", "????.????") + tile("lake for water", "????.????")
 tiles += tile("shore ( for water", "???x.????")
 lake = ["#" + "." * (1 + y // 2) + "~" * (SIDE - y // 2) for y in range(SIDE)]
-compile_field("legend\nground moss\n" + tiles, lake)
+with_own = compile_field("legend\nground moss\n" + tiles, lake)
+
+# Nor do the floor tiles of other materials.
+tiles += "".join(tile(f"t{n} for m{n}", "????.????") for n in range(5000))
+with_others = compile_field("legend\nground moss\n" + tiles, lake)
+assert with_others < 5 * with_own, f"{with_others:.2f} s with other materials, {with_own:.2f} s without"
 assert open("out/preview.txt").read().splitlines() == [row.replace(".~", ".(") for row in lake]
 
 world = json.load(open("out/world.json"))
