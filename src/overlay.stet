@@ -121,6 +121,7 @@ pub fn overlay(rooms: [Room], origins: [Point]) -> Cells {
   claim if succeeds { all_see(result, rooms, origins, rooms.size) }
 
   var cells = Cells()
+  cells.reserve(rooms.sum(room => room.squares.size))
   for index, room in rooms {
     invariant shows_all(cells, rooms, origins, index) and adds_nothing(cells, rooms, origins)
     invariant every _, cell in cells { cell.room < index }
