@@ -1,7 +1,11 @@
 # Notes
 
 ## Open questions
-None.
+- Should a level be refused when a pin leaves too little space to the west or the north for the other
+  rooms? It is for now, since the map begins at (0, 0), the pin can't move and no square may be cut off.
+  So nothing can be added to the west of a room that's pinned at x = 0. That would take negative coordinates.
+- May a pinned room stand apart, with no doors that lead to it? It's still refused, since the ticket on
+  pins doesn't lift that rule.
 
 ## Rules that must always hold
 1. Two doors with the same name end up side by side, facing each other.
@@ -20,6 +24,10 @@ None.
    case allows no more than the other pattern at any neighbor, and less at one or more.
 9. A level from before materials gives the same output, apart from the lists `kinds` and `materials`,
    and about as fast.
+10. In every world map that's written, a pinned room is listed at exactly its two numbers. A pin never
+    pulls doors apart or cuts a square off the map: a level whose pins would do either is refused.
+11. The map begins at (0, 0), and ends with the last column and the last row that have a square. Pinning
+    changes no square's tile.
 
 ## Other rules that a user would notice
 - Of two matching patterns with the same points, the one that's written first wins, in the order of the
@@ -29,8 +37,8 @@ None.
   several rooms share sees all of their drawings, so that two corners become a junction. So `_` and `x`
   match a square that only the room next door draws, and two walls that stand back to back both get an
   outside edge.
-- A door that leads nowhere is refused, and so is a room that stands apart. An exit from the level can
-  be drawn as a creature.
+- A door that leads nowhere is refused, and so is a room that stands apart, even if it's pinned. An exit
+  from the level can be drawn as a creature.
 - Rooms only move. They're never turned or mirrored to fit.
 - Each of the three files is replaced whole, after all three have been written. A kill, a power cut or a
   disk error as they're put in place may leave some old and some new, until the next run. Such a run
@@ -49,6 +57,10 @@ None.
 - A character has one meaning in the shared legend, and one in a room's. Repeating an entry is fine,
   and so is repeating a `ground`. Entries are compared as they're written, so `floor .` and
   `floor . moss` differ even under `ground moss`.
+- Pins are compared as numbers, so `at 03 2` repeats `at 3 2`.
+- The limit of 9999 is on a pin's numbers. A room may reach beyond it, or follow its doors there.
+- Pins are checked against the doors and the map's edges only once the level has no other fault. The
+  first pinned room places the map, so a later pin that disagrees with it is the one that's blamed.
 - A room can change the shared ground, but can't go back to having none.
 - A material needs a pattern only where it's drawn, so a misspelled one that no square has isn't caught.
 - No blank line or comment may come between a drawing's rows. A bare `|` is an empty row.
