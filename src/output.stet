@@ -235,7 +235,7 @@ fn room_entry(world: World, index: Size) -> RoomEntry {
   }
 
   room = world.rooms[index]
-  area = Area.around(room.squares.keys())
+  area = room.area
   at = position(world, index, area.corner())
   RoomEntry { name: room.name, x: at.x, y: at.y, width: area.width(), height: area.height() }
 }

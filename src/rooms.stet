@@ -1,5 +1,5 @@
 // Reads a room's drawing with its legend.
-import ./grid { Kind, Material, Neighbor, Neighbors, Point, Side }
+import ./grid { Area, Kind, Material, Neighbor, Neighbors, Point, Side }
 import ./syntax { Entry, Ground, Meaning, Role, Row, Section, Source }
 
 pub type Legend { entries: Map<Char, Entry>, ground: Ground? }
@@ -86,10 +86,14 @@ pub type Room {
   pub readonly name: Text,
   pub readonly source: Source,
   pub readonly squares: Squares,
+  pub readonly area: Area,
   pub readonly creatures: List<Creature>,
   pub readonly doors: List<Door>,
   row_sources: List<Source>,
 }
+  // The area is the smallest rectangle around the squares, so it leaves out blank margins.
+  claim every at, _ in @squares { @area.has(at) }
+  claim @area.is_touched_by(@squares.keys())
   // Each door square is listed once, with the way that it faces, and no other square is.
   claim every door in @doors { kind_in(@squares, door.at.x, door.at.y) is :door }
   claim every door in @doors { faces(@squares, door.at, door.facing) }
@@ -196,9 +200,10 @@ pub fn read_room(name: Str, section: Section, shared: Legend) -> Room {
   Drawing { squares, creatures, doorways } =
     take read_drawing(section.rows, section.entries, shared, ground)
   if squares.is_empty() { fail section.source.refusal("room {name} has no drawing") }
+  area = Area.around(squares.keys())
   row_sources = section.rows.map(row => row.source)
   doors = doorways.map(doorway => read_door(squares, doorway))
-  Room { name, source: section.source, squares, creatures, doors, row_sources }
+  Room { name, source: section.source, squares, area, creatures, doors, row_sources }
 }
 
 // A door, before we know which way it faces.

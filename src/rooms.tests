@@ -26,6 +26,10 @@ test "a creature stands on a floor, and a space is empty" {
   expect room.creatures == [Creature { name: "goblin", at: Point { x: 1, y: 1 } }]
 }
 
+test "a room's area leaves out the blank margins of its drawing" {
+  expect room_of("|\n|    #\n|  #g\n|").area == Area { left: 2, top: 1, right: 4, bottom: 2 }
+}
+
 test "neighbors are in reading order, and empty beyond the drawing" {
   expect neighbors_of("|#.A\n|##\n|g", 1, 1) == [
     :same,
