@@ -4,6 +4,7 @@ pub data Point { x: Int, y: Int }
 
 pub fn Point.plus(self, other: Point) -> Point { Point { x: @x + other.x, y: @y + other.y } }
 pub fn Point.minus(self, other: Point) -> Point { Point { x: @x - other.x, y: @y - other.y } }
+pub fn Point.text(self) -> Text { "({@x}, {@y})" }
 
 // A claim's numbers have no limit, so they may not fit in a Point.
 pub spec fn get_at<T: Copy>(map: Map<Point, T>, x: Int, y: Int) -> T? {

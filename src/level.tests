@@ -67,6 +67,13 @@ test "a level needs rooms, each with its own name" {
     == "a:5:1: there's already a room r at a:3:1"
 }
 
+test "a pin at the top of a file doesn't go to the last room of the file before" {
+  expect read_level([
+    File { name: "a", text: "room r\nwall #\n|#" },
+    File { name: "b", text: "at 3 2" },
+  ]) fails Refusal { message: "a pin belongs under `room NAME`", .. }
+}
+
 // The materials of each room's squares, with a dash for none.
 fn materials_of(text: Str) -> List<Text> {
   level_of(text).rooms.map(room => {

@@ -1,6 +1,6 @@
 // Reads a room's drawing with its legend.
 import ./grid { Area, Kind, Material, Neighbor, Neighbors, Point, Side }
-import ./syntax { Entry, Ground, Meaning, Role, Row, Section, Source }
+import ./syntax { Entry, Ground, Meaning, Pin, Role, Row, Section, Source }
 
 pub type Legend { entries: Map<Char, Entry>, ground: Ground? }
 
@@ -87,6 +87,7 @@ pub type Room {
   pub readonly source: Source,
   pub readonly squares: Squares,
   pub readonly area: Area,
+  pub readonly pin: Pin?,
   pub readonly creatures: List<Creature>,
   pub readonly doors: List<Door>,
   row_sources: List<Source>,
@@ -165,7 +166,8 @@ spec fn meaning_at(rows: [Row], own: [Entry], shared: Legend, at: Point) -> Mean
   if glyph == ' ' { none } else { listed_meaning(own, glyph) else shared.meaning(glyph) }
 }
 
-// Whether a room has the squares, creatures and doors that its section draws, and no others.
+// Whether a room has the squares, creatures, doors and pin that its section gives it, and no
+// others.
 pub spec fn Room.is_drawn_by(self, section: Section, shared: Legend) -> Bool {
   opaque
   ground = section.grounds.first()?.material else shared.ground?.material
@@ -191,19 +193,39 @@ pub spec fn Room.is_drawn_by(self, section: Section, shared: Legend) -> Bool {
     and (every door in @doors {
       meaning_at(section.rows, section.entries, shared, door.at)?.role == :door(door.name)
     })
+    and @pin == section.pins.first()
+    and (every pin in section.pins { @pin?.at == pin.at })
 }
 
 pub fn read_room(name: Str, section: Section, shared: Legend) -> Room {
   claim if succeeds { result.name == name and result.is_drawn_by(section, shared) }
 
   ground = only_ground(none, section.grounds)?.material else shared.ground?.material
+  pin = only_pin(section.pins)
   Drawing { squares, creatures, doorways } =
     take read_drawing(section.rows, section.entries, shared, ground)
   if squares.is_empty() { fail section.source.refusal("room {name} has no drawing") }
   area = Area.around(squares.keys())
   row_sources = section.rows.map(row => row.source)
   doors = doorways.map(doorway => read_door(squares, doorway))
-  Room { name, source: section.source, squares, area, creatures, doors, row_sources }
+  Room { name, source: section.source, squares, area, pin, creatures, doors, row_sources }
+}
+
+// A room may repeat its pin, but not change it.
+fn only_pin(pins: [Pin]) -> Pin? {
+  claim succeeds == every pin in pins { pin.at == pins[0].at }
+  claim if succeeds { result == pins.first() }
+
+  first = try pins.first()
+  for pin in pins {
+    if pin.at != first.at {
+      fail pin.source.refusal(
+        "the room can't be pinned at {pin.at.text()}, since it's pinned at {first.at.text()} by {first.source.text()}"
+      )
+    }
+  }
+
+  first
 }
 
 // A door, before we know which way it faces.

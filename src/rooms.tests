@@ -76,6 +76,14 @@ test "a character has one meaning in a legend" {
     == "a:3:1: `x` has another meaning at a:2:1"
 }
 
+test "a room has one pin, which it may repeat" {
+  expect room_of("|#").pin is none
+  expect room_of("at 3 2\n|#\nat 03 2").pin?.at == Point { x: 3, y: 2 }
+  (x, y) = each((3, 1), (4, 2), (2, 3))
+  expect refusal_of("at 3 2\nat 3 2\n|#\nat {x} {y}")
+    == "a:5:1: the room can't be pinned at ({x}, {y}), since it's pinned at (3, 2) by a:2:1"
+}
+
 test "a door faces away from its floor" {
   room = room_of("|#A#\n|A.A\n|#A#")
   expect room.doors.map(door => door.facing) == [:north, :west, :east, :south]

@@ -1,6 +1,6 @@
 // Splits a level file into sections. What they mean is left to src/level.stet.
 import unicode
-import ./grid { Material }
+import ./grid { Material, Point }
 
 // A place in a file. Lines and columns count from 1.
 pub data Source { file: Text, line: Int, column: Int }
@@ -30,6 +30,9 @@ pub data Entry { source: Source, glyph: Char, meaning: Meaning }
 // A line that gives a material to the floors and creatures whose own entries name none.
 pub data Ground { source: Source, material: Frozen<Text> }
 
+// A line that says where on the map a room's top left corner goes.
+pub data Pin { source: Source, at: Point }
+
 // A line of a drawing. Its source is that of the first character after the bar.
 pub data Row { source: Source, glyphs: List<Char> }
 
@@ -38,10 +41,11 @@ pub data Section {
   heading: Heading,
   entries: List<Entry> = [],
   grounds: List<Ground> = [],
+  pins: List<Pin> = [],
   rows: List<Row> = [],
 }
 
-type Line = heading(Heading) | entry(Char, Meaning) | ground(Text) | row(List<Char>)
+type Line = heading(Heading) | entry(Char, Meaning) | ground(Text) | pin(Point) | row(List<Char>)
 
 pub fn parse(file: Str, text: Str) -> List<Section> {
   var sections = List<Section>()
@@ -60,6 +64,10 @@ pub fn parse(file: Str, text: Str) -> List<Section> {
       :ground(name) => {
         edit section = sections.last() else fail source.refusal(misplaced_entry)
         section.add_ground(Ground { source, material: Frozen.of(name) })
+      }
+      :pin(at) => {
+        edit section = sections.last() else fail source.refusal(misplaced_pin)
+        section.add_pin(Pin { source, at })
       }
       :row(glyphs) => {
         row = Row { source: source.moved_right(1), glyphs }
@@ -83,6 +91,7 @@ fn check_is_one_line(line: Str, source: Source) {
 }
 
 const misplaced_entry = "a legend entry belongs under `legend` or `room NAME`"
+const misplaced_pin = "a pin belongs under `room NAME`"
 const misplaced_row = "a drawing belongs under `room NAME` or `tile NAME`"
 
 fn Section.add_entry(edit self, take entry: Entry) {
@@ -93,6 +102,11 @@ fn Section.add_entry(edit self, take entry: Entry) {
 fn Section.add_ground(edit self, take ground: Ground) {
   if @heading is :tile(_, _, _) { fail ground.source.refusal(misplaced_entry) }
   @grounds.push(ground)
+}
+
+fn Section.add_pin(edit self, take pin: Pin) {
+  if @heading is not :room(_) { fail pin.source.refusal(misplaced_pin) }
+  @pins.push(pin)
 }
 
 fn Section.add_row(edit self, take row: Row) {
@@ -123,6 +137,7 @@ fn parse_line(line: Str, source: Source) -> Line {
     ["creature", glyph, name] | ["creature", glyph, name, _] =>
       parse_entry(glyph, :creature(parse_name(name, source)), words.get(3), source)
     ["ground", material] => :ground(parse_name(material, source))
+    ["at", x, y] => :pin(Point { x: parse_coordinate(x, source), y: parse_coordinate(y, source) })
     else => fail source.refusal("expected {expected_form(words[0])}")
   }
 }
@@ -145,6 +160,15 @@ fn parse_material(word: Str?, source: Source) -> Material {
   Frozen.of(parse_name(try word, source))
 }
 
+const max_coordinate = 9999
+
+fn parse_coordinate(word: Str, source: Source) -> Int {
+  if word.parse_digits(10) is some(number) and number <= max_coordinate { return number }
+  fail source.refusal(
+    "`{word}` has to be a whole number from 0 to {max_coordinate}, written with digits alone"
+  )
+}
+
 table expected_form(first_word: Str) -> Str {
   "legend"   => "`legend` on a line by itself"
   "room"     => "`room NAME`"
@@ -154,7 +178,8 @@ table expected_form(first_word: Str) -> Str {
   "door"     => "`door CHARACTER NAME`, and then maybe a material"
   "creature" => "`creature CHARACTER NAME`, and then maybe a material"
   "ground"   => "`ground MATERIAL`"
-  else       => "legend, room, tile, wall, floor, door, creature, ground, or a row that begins with `|`"
+  "at"       => "`at X Y`"
+  else       => "legend, room, tile, wall, floor, door, creature, ground, at, or a row that begins with `|`"
 }
 
 // Unicode counts these as symbols or letters, but draws nothing for them.

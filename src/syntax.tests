@@ -86,6 +86,41 @@ test "a line in the wrong section is refused" {
   expect refusal_of("room r\n|#\n\n|#").starts_with("a:4:2: a second drawing needs its own heading")
 }
 
+test "a pin is two numbers from 0 to 9999" {
+  (line, x, y) = each(
+    ("at 40 30", 40, 30),
+    ("at 0 9999", 0, 9999),
+    ("at\t9999   0", 9999, 0),
+    ("at 010 000000000000000000000000009", 10, 9),
+  )
+  expect parse("a", "room r\n  {line}")[0].pins == [Pin { source: at(2, 3), at: Point { x, y } }]
+}
+
+test "any other number in a pin is refused" {
+  word = each(
+    "10000",
+    "18446744073709551617",
+    "-1",
+    "-0",
+    "+3",
+    "3.0",
+    "1e3",
+    "0x1",
+    "1_0",
+    "3,",
+    "٣",
+    "３",
+  )
+  expect refusal_of("room r\n{each("at {word} 2", "at 2 {word}")}")
+    == "a:2:1: `{word}` has to be a whole number from 0 to 9999, written with digits alone"
+}
+
+test "a pin has just two numbers, and belongs under a room" {
+  expect refusal_of("room r\n{each("at", "at 3", "at 3,2", "at 3 2 1")}")
+    == "a:2:1: expected `at X Y`"
+  expect refusal_of("{each("", "legend", "tile t")}\nat 3 2") == "a:2:1: {misplaced_pin}"
+}
+
 test "a character has to fill one column" {
   word = each("##", "🐉", "\u{301}", "\u{1b}", "\u{a0}")
   expect refusal_of("legend\nwall {word}")
