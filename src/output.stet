@@ -234,6 +234,9 @@ fn room_entry(world: World, index: Size) -> RoomEntry {
       and result.height == area.bottom - area.top + 1
   }
 
+  // A pinned room is listed at exactly its two numbers.
+  claim if world.rooms[index].pin is some(pin) { result.x == pin.at.x and result.y == pin.at.y }
+
   room = world.rooms[index]
   area = room.area
   at = position(world, index, area.corner())

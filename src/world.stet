@@ -6,6 +6,7 @@ import ./level { Level, are_tiles_distinct }
 import ./links
 import ./overlay { Cells }
 import ./patterns { Pattern, Site }
+import ./pins
 import ./rooms { Room }
 
 pub type World {
@@ -14,7 +15,7 @@ pub type World {
   pub readonly origins: List<Point>,  // one for each room
   pub readonly cells: Cells,
   pub readonly winners: List<Size?>,  // for each cell in turn, a position in `patterns`
-  pub readonly area: Area,
+  pub readonly area: Area,            // what the map covers
 }
   claim links.are_paired(@rooms) and layout.are_connected(@rooms)
   claim layout.doors_meet(@rooms, @origins)
@@ -25,7 +26,11 @@ pub type World {
   claim are_tiles_distinct(@patterns)
   claim are_best(@winners, @cells, @patterns)
   claim every place, _ in @cells { @area.has(place) }
-  claim @area.is_touched_by(@cells.keys())
+  claim pins.are_kept(@rooms, @origins, @area.corner())
+  // Only a pin leaves empty space at an edge, and only to the west and the north.
+  claim if pins.has_none(@rooms) { @area.is_touched_by(@cells.keys()) }
+  claim any place in @cells.keys() { place.x == @area.right }
+  claim any place in @cells.keys() { place.y == @area.bottom }
 
 spec fn are_best(winners: [Size?], cells: Cells, all: [Pattern]) -> Bool {
   winners.size == cells.size
@@ -63,6 +68,7 @@ spec fn is_valid(level: Level, origins: [Point]) -> Bool {
     and layout.doors_meet(level.rooms, origins)
     and overlay.are_apart(level.rooms, origins)
     and has_every_tile(level, origins)
+    and pins.can_be_kept(level.rooms, origins)
 }
 
 pub fn compile(take level: Level) -> World {
@@ -84,7 +90,9 @@ pub fn compile(take level: Level) -> World {
   cells = overlay.overlay(level.rooms, origins)
   proof overlay.neighbors_are_certain(level.rooms, origins)
   winners = choose_patterns(level, origins, cells)
-  area = Area.around(cells.keys())
+  drawn = Area.around(cells.keys())
+  corner = pins.map_corner(level.rooms, origins) else drawn.corner()
+  area = Area { ..drawn, left: corner.x, top: corner.y }
   World { rooms: level.rooms, patterns: level.patterns, origins, cells, winners, area }
 }
 
