@@ -34,6 +34,7 @@ data Plan {
   legends: List<OwnLegend> = [],  // one for each room
   paints: List<Paint> = [],       // one for each room
   ground: Text? = none,           // the shared one
+  pins: Map<Int, Spot> = Map(),   // by room, in their order
   joins: List<Join> = [],
   patterns: List<Tile> = [],
   spoiled: Char? = none,  // a door that isn't one of a proper pair
@@ -81,7 +82,7 @@ fn corners(spots: [Spot]) -> (Spot, Spot) {
   ((xs[0], ys[0]), (xs[xs.size - 1], ys[ys.size - 1]))
 }
 
-fn random_plan(seed: u64, has_materials: Bool) -> Plan {
+fn random_plan(seed: u64, has_materials: Bool, has_pins: Bool) -> Plan {
   var rng = random.new(seed), plan = Plan {}
   count = 1 + rng.below(6)
   for _ in 0..count {
@@ -120,6 +121,7 @@ fn random_plan(seed: u64, has_materials: Bool) -> Plan {
   for i, edit tile in plan.patterns { tile.glyph = tile_glyph(i) }
   if rng.below(8) == 0 { plan.spoil_a_door(edit rng) }
   if has_materials { plan.add_materials(edit rng) }
+  if has_pins { plan.add_pins(edit rng) }
   plan
 }
 
@@ -161,6 +163,19 @@ fn Plan.add_materials(edit self, edit rng: random.Rng) {
   }
 
   rng.shuffle(edit @patterns)
+}
+
+// Most pins agree with the doors, though they may leave too little space for the other rooms.
+fn Plan.add_pins(edit self, edit rng: random.Rng) {
+  origins = place(@joins, 0) else Map()
+  (east, south) = (rng.below(14), rng.below(14))
+  for i, room in @rooms {
+    if rng.below(3) == 0 { continue }
+    ((x, y), _) = corners(moved(room, origins.get(i) else (0, 0)).keys())
+    (dx, dy) = if rng.below(16) == 0 { steps[rng.below(4)] } else { (0, 0) }
+    pin = (x + east + dx, y + south + dy)
+    if pin.0 >= 0 and pin.1 >= 0 { @pins[i] = pin }
+  }
 }
 
 // Draws a third door, a lone one, or two that can't meet.
@@ -213,6 +228,7 @@ fn Plan.room_section(self, i: Int) -> Text {
   paint = @paints[i]
   if paint.wall is some(material) { text.add("wall # {material}\n") }
   if paint.ground is some(material) { text.add("ground {material}\n") }
+  if @pins.get(i) is some((x, y)) { text.add("at {x} {y}\n") }
   for join in @joins {
     if is_overridden(join.letter) {
       text.add("door {join.letter} {join.letter} {paint.door else ""}\n")
@@ -360,6 +376,8 @@ type Outcome =
   | collision
   | walls_differ
   | no_pattern
+  | pins_disagree(room: Int)
+  | off_the_map
   | built(Picture, shares_a_wall: Bool)
 
 fn modeled(plan: Plan) -> Outcome {
@@ -377,15 +395,24 @@ fn modeled(plan: Plan) -> Outcome {
 
   origins = place(plan.joins, 0) else return :open_loop
   unshifted = List.filled_by(plan.rooms.size, i => moved(plan.rooms[i], origins[i]))
-  ((left, top), (right, bottom)) = corners(unshifted.flat_map(room => room.keys()))
-  placed = unshifted.map(room => moved(room, (-left, -top)))
+  ((left, top), _) = corners(unshifted.flat_map(room => room.keys()))
+  var shift = (-left, -top)
+  if plan.pins.keys().first() is some(first) {
+    ((x, y), _) = corners(unshifted[first].keys())
+    shift = (plan.pins[first].0 - x, plan.pins[first].1 - y)
+  }
+
+  placed = unshifted.map(room => moved(room, shift))
+  ((west, north), (right, bottom)) = corners(placed.flat_map(room => room.keys()))
   var picture = listed(plan, placed), shares_a_wall = false, lacks_a_pattern = false
   var walls_differ = false
-  picture.map.width = right - left + 1
-  picture.map.height = bottom - top + 1
-  for y in 0..picture.map.height {
+  picture.map.width = right + 1
+  picture.map.height = bottom + 1
+
+  // A square that's off the map can have a fault of its own, which comes first.
+  for y in min(north, 0)..=bottom {
     var line = "", row = List<Int>()
-    for x in 0..picture.map.width {
+    for x in min(west, 0)..=right {
       owners = List.filled_by(placed.size, i => i).filter(i => placed[i].has((x, y)))
       owner = owners.first() else {
         line.push(' ')
@@ -425,7 +452,12 @@ fn modeled(plan: Plan) -> Outcome {
   }
 
   if walls_differ { return :walls_differ }
-  if lacks_a_pattern { :no_pattern } else { :built(picture, shares_a_wall) }
+  if lacks_a_pattern { return :no_pattern }
+  for room, pin in plan.pins {
+    if corners(placed[room].keys()).0 != pin { return :pins_disagree(room) }
+  }
+
+  if west < 0 or north < 0 { :off_the_map } else { :built(picture, shares_a_wall) }
 }
 
 fn moved(room: Map<Spot, Char>, by: Spot) -> Map<Spot, Char> {
@@ -536,10 +568,10 @@ const door_faults: List<Text> = ["nowhere", "a third time", "already in this roo
 
 test "the compiler agrees with the model" {
   set_time_limit(120s)
-  has_materials = each(false, true)
+  (has_materials, has_pins) = (each(false, true), each(false, true))
   var seen = Map<Text, Int>()
   for seed in 0..8000 {
-    plan = random_plan(u64(seed), has_materials)
+    plan = random_plan(u64(seed), has_materials, has_pins)
     files = plan.files(u64(seed))
     match modeled(plan) {
       :unpaired(letter) => {
@@ -571,26 +603,41 @@ test "the compiler agrees with the model" {
         expect refusal_of(files).starts_with("no pattern matches")
         seen.increment("no pattern")
       }
+      :pins_disagree(room) => {
+        expect refusal_of(files).starts_with("room r{room} can't be pinned at")
+        seen.increment("pins disagree")
+      }
+      :off_the_map => {
+        expect refusal_of(files).contains("over the map's")
+        seen.increment("off the map")
+      }
       :built(picture, shares_a_wall) => {
         expect compiled(files) == picture
         seen.increment(if shares_a_wall { "shared wall" } else { "built" })
         if plan.joins.size >= plan.rooms.size { seen.increment("closed loop") }
+        if plan.pins.size > 1 { seen.increment("several pins") }
+        if 0 < plan.pins.size < plan.rooms.size { seen.increment("follows a pin") }
       }
     }
   }
 
-  expect seen.size == (if has_materials { 12 } else { 11 }) and seen.all((_, count) => count >= 10)
+  expect seen.size == (if has_materials { 12 } else { 11 }) + (if has_pins { 4 } else { 0 })
+  expect seen.all((_, count) => count >= 10)
 }
 
 // Changes one character of a valid level, or cuts the level off there.
 test "a damaged level is compiled or refused, and never panics" (
   seed: u64,
   has_materials: Bool,
+  has_pins: Bool,
   position: u16,
   new: Char?,
 ) {
-  var chars =
-    random_plan(seed, has_materials).files(seed).map(file => file.text).join("").char_list()
+  var chars = random_plan(seed, has_materials, has_pins)
+    .files(seed)
+    .map(file => file.text)
+    .join("")
+    .char_list()
   index = chars.size - 1 - Int(position) % chars.size
   if new is some(c) { chars[index] = c } else { chars.truncate(index) }
   _ = refusal_of([level.File { name: "a", text: chars.map(c => "{c}").join("") }])
