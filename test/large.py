@@ -32,11 +32,13 @@ def drawing(column, row, is_broken=False):
     return ["".join(squares) for squares in rows]
 
 
-def compile_level(order, broken=None):
+def compile_level(order, broken=None, pins={}):
     with open("level", "w") as level:
         level.write(HEADER)
         for room in order:
             level.write(f"room r{room[0]}_{room[1]}\n")
+            if room in pins:
+                level.write(f"at {pins[room][0]} {pins[room][1]}\n")
             level.writelines(f"door {glyph} {name}\n" for glyph, name, _, _ in doors(*room))
             level.writelines(f"|{line}\n" for line in drawing(*room, room == broken))
     command = [os.environ["PROGRAM"], "level", "--out", "out"]
@@ -64,6 +66,14 @@ assert all(expected[d["y"]][d["x"]] == d["facing"][0].upper() for d in world["do
 
 creatures = json.load(open("out/creatures.json"))
 assert len(creatures) == SIDE * SIDE and all(expected[c["y"]][c["x"]] == "g" for c in creatures)
+
+# Every room may be pinned.
+pins = {(column, row): (40 + column * WIDTH, 30 + row * HEIGHT) for column, row in order}
+run = compile_level(order, pins=pins)
+assert run.returncode == 0, run.stderr
+assert open("out/preview.txt").read().splitlines() == [""] * 30 + [" " * 40 + s for s in expected]
+world = json.load(open("out/world.json"))
+assert [(r["x"], r["y"]) for r in world["rooms"]] == [pins[room] for room in order]
 
 # A misplaced door in the first room shifts much of the world, and breaks many long loops. The
 # message still names just the four doors around it.
