@@ -137,8 +137,36 @@ tile shore ≈ for water
  ▒▒▒▒▒▒▒
 ```
 
+## Pins
+Adding a room to the west or the north moves all the others on the map. To keep a room's coordinates
+as they are, pin it with a line `at X Y` among its entries:
+
+```
+room gatehouse
+  at 40 30
+  |#######
+  |#.@...A
+  |#######
+```
+
+The room's `x` and `y` in the map are then 40 and 30. They're the top left corner of the smallest
+rectangle around its squares, so blank margins in the drawing don't count. The rooms that aren't pinned
+follow by their doors, and no square's tile changes.
+
+- X and Y are whole numbers from 0 to 9999, written with the digits 0 to 9 alone. A room may repeat its
+  pin, but two different ones are refused.
+- Any room may be pinned, in any file, and so may several. Each still needs doors that join it to the
+  rest. If two pins disagree with the doors, the level is refused, and the message says where the doors
+  put the later room.
+- The map still begins at (0, 0). Any space to the west and the north is empty: tile 0 in the map, and
+  leading spaces and blank lines in the preview.
+- **Leave space to grow.** If a pin would put any square west or north of (0, 0), the level is refused,
+  and the message says which room reaches farthest, and by how much. But empty squares are written too,
+  so `at 9999 9999` makes a world.json of 200 MB.
+
 ## What it writes
-(0, 0) is the world's top left corner, x grows to the east and y to the south.
+(0, 0) is the map's top left corner, x grows to the east and y to the south. The map ends with the last
+column and the last row that have a square. With no pin, it begins with the first ones too.
 - **world.json** has the `width` and `height`, the names of the `tiles`, and `rows` of positions in
   that list. 0 is empty, 1 is plain floor, 2 is a plain door, and your tiles follow in the order
   they're written. Two more lists are as long as `tiles`, and in its order: `kinds` has "empty",
@@ -154,7 +182,8 @@ Proved, once the files have been split into sections:
   squares, creatures and doors that its drawing and the legends give it, with its own entries first.
   Each square has its entry's material, or if a floor's names none, the room's ground or the shared
   one. All of a tile's patterns have one kind and material. Each door has floor behind it and nothing
-  in front.
+  in front. A room has the pin that its section gives it, or none, and is never accepted with two
+  different ones.
 - **Doors.** Each door has one partner, in another room, and they end up side by side, facing each other.
 - **Squares.** Rooms share nothing but walls that they agree on the material of. The compiled world has
   the level's own rooms and patterns, every square that was drawn, and no others.
@@ -166,13 +195,16 @@ Proved, once the files have been split into sections:
 - **Loops.** A loop is only blamed if there's no way to line up all the doors. The doors that are picked
   out are the level's own, and can't all be lined up wherever the rooms go. The distance that's found is
   how far the last one misses by. At most 100 broken loops are searched for.
+- **Pins.** A pinned room's entry for the map has exactly its two numbers, and every square of every
+  room is on the map. Reading the numbers from an `at` line, and writing the entry as JSON, are only tested.
 - **No wrong refusals.** Once it has been read, a level is refused only if a door isn't one of a proper
   pair, a room stands apart, the doors can't all be lined up, rooms would share more than walls of one
-  material, or a square that needs a pattern has none that matches.
+  material, a square that needs a pattern has none that matches, two pins disagree with the doors, or a
+  pin would put a square off the map.
 - **What's handed to the writers.** Each square has its own tile and character. At that tile's number,
   `kinds` and `materials` have the kind and the material that were drawn there. Each creature and door
-  is listed once, where it was drawn, on a floor or a door of the map. The map and each room's
-  rectangle fit tightly around their squares.
+  is listed once, where it was drawn, on a floor or a door of the map. Each room's rectangle fits
+  tightly around its squares. So does the map, except to the west and the north if there's a pin.
 - **Saving.** No file is written unless the level has compiled, and what's saved is that level's world.
   With `--out`, a run only succeeds if its save to that folder did.
 
@@ -195,9 +227,10 @@ Only tested:
 - That a level's own files aren't overwritten, that a disk with no room for the new files leaves the old
   ones, that an interrupted save leaves each file whole, and that two runs at once don't mix their files.
 - Size. 10,000 rooms (1.4 million squares) take under a second. Memory is about 220 bytes a drawn
-  square. Patterns for other kinds and materials don't slow a square down.
+  square. Patterns for other kinds and materials don't slow a square down. Pinned at (9999, 9999),
+  one room takes about 3 seconds to save and 10,000 take about 11, in no more memory.
 
 All three files, or the reason for a refusal, are compared with a plain model on 8,000 random levels,
-and on the same again with materials, grounds and patterns for floors and doors. They have ragged rooms
-with margins, rooms with their own legends, spoiled doors and missing patterns, and are spread over
-several files.
+and on the same again with materials, grounds and patterns for floors and doors. Both sets are run again
+with pins, some of which can't be kept. They have ragged rooms with margins, rooms with their own
+legends, spoiled doors and missing patterns, and are spread over several files.
