@@ -177,36 +177,41 @@ column and the last row that have a square. With no pin, it begins with the firs
 - **preview.txt** has one character for each square.
 
 ## What's proved, and what's tested
-Proved, once the files have been split into sections:
-- **Reading.** The level has its sections' rooms and patterns, in their order. Each room has just the
-  squares, creatures and doors that its drawing and the legends give it, with its own entries first.
-  Each square has its entry's material, or if a floor's names none, the room's ground or the shared
-  one. All of a tile's patterns have one kind and material. Each door has floor behind it and nothing
-  in front. A room has the pin that its section gives it, or none, and is never accepted with two
-  different ones.
-- **Doors.** Each door has one partner, in another room, and they end up side by side, facing each other.
-- **Squares.** Rooms share nothing but walls that they agree on the material of. The compiled world has
-  the level's own rooms and patterns, every square that was drawn, and no others.
-- **Tiles.** A square's neighbors are what the rooms that draw it have around it. Of the patterns for
-  its kind and material, it gets the matching one with the most points, and the earliest in a tie. It
-  keeps a plain tile only if it's a floor or a door with no material that nothing matches. A pattern
-  for a special case is never hidden by a more general one, with `s` and `x` too. That compares the two
-  symbol by symbol: the special one allows no more at any neighbor, and less at one.
-- **Loops.** A loop is only blamed if there's no way to line up all the doors. The doors that are picked
-  out are the level's own, and can't all be lined up wherever the rooms go. The distance that's found is
-  how far the last one misses by. At most 100 broken loops are searched for.
-- **Pins.** A pinned room's entry for the map has exactly its two numbers, and every square of every
-  room is on the map. Reading the numbers from an `at` line, and writing the entry as JSON, are only tested.
-- **No wrong refusals.** Once it has been read, a level is refused only if a door isn't one of a proper
-  pair, a room stands apart, the doors can't all be lined up, rooms would share more than walls of one
-  material, a square that needs a pattern has none that matches, two pins disagree with the doors, or a
-  pin would put a square off the map.
-- **What's handed to the writers.** Each square has its own tile and character. At that tile's number,
-  `kinds` and `materials` have the kind and the material that were drawn there. Each creature and door
-  is listed once, where it was drawn, on a floor or a door of the map. Each room's rectangle fits
-  tightly around its squares. So does the map, except to the west and the north if there's a pin.
-- **Saving.** No file is written unless the level has compiled, and what's saved is that level's world.
-  With `--out`, a run only succeeds if its save to that folder did.
+The proofs begin once each line of the files has been parsed, and end with the tiles and lists that are
+ready to be written. Parsing the lines and writing the three files are only tested.
+
+Proved:
+- **Reading.** No room or pattern is lost, added or put out of order. Each room has just the squares,
+  creatures and doors that its drawing and the legends give it, and its own entries override the shared
+  ones. Each square has its entry's material. A floor whose entry names none has the room's ground, or
+  else the shared one. All of a tile's patterns have one kind and material.
+- **Doors.** In its own room, each door has floor behind it and nothing in front. It has one partner, in
+  another room, and they end up side by side, facing each other.
+- **Squares.** The world has every square that was drawn, and no others. Rooms overlap only at walls of
+  the same material.
+- **Tiles.** A square's neighbors come from the room or rooms that draw it. Of the patterns for its kind
+  and material, it gets the matching one with the most points, and the earliest in a tie. It keeps a
+  plain tile only if it's a floor or a door with no material that nothing matches.
+- **Special cases.** A pattern for a special case is never hidden by a more general one, even with `s`
+  and `x`. A special case allows no more than the other pattern at any neighbor, and less at one or more.
+- **Loops.** A loop is only blamed if its doors are the level's own, and can't all be lined up wherever
+  the rooms go. The distance that's found is how far the last door misses by. At most 100 broken loops
+  are searched for.
+- **Pins.** A pinned room's `x` and `y` are exactly its two numbers, and no square is off the map. A room
+  with two different pins is refused.
+- **No wrong refusals.** Once its rooms and patterns have been read, a level is refused only if:
+  - a door doesn't have exactly one partner, in another room and facing the opposite way
+  - a room stands apart, or the doors can't all be lined up
+  - rooms would share more than walls of one material
+  - a square that needs a pattern has none that matches
+  - two pins disagree with the doors, or a pin would put a square off the map
+- **What's ready to be written.** Each square has the number and the preview character that its tile
+  calls for. At that number, `kinds` and `materials` have the kind and the material that were drawn there.
+  Each creature and door is listed once, where it was drawn, on a floor or a door of the map. Each room's
+  rectangle fits tightly around its squares. So does the map, except to the west and the north if
+  there's a pin.
+- **Saving.** No file is written unless the level has compiled. The step that saves is given that level's
+  world and the `--out` folder. What that step puts in the folder is only tested.
 
 Checked on every call, and not proved: that a refused loop's doors lead from room to room and back to
 the start. A library finds that path, and the program would stop with a panic if it didn't join up.
@@ -215,15 +220,18 @@ The proofs are about runs that end without a panic. That no level causes one is 
 and random levels.
 
 Only tested:
-- Splitting the files into sections and keeping those in the files' order. That the files are handed
-  over in the command line's order is proved.
+- Parsing: each line's names, characters and numbers (a pin's too), which heading it's under, and that
+  the sections keep the order of the files on the command line.
 - That two grounds in one room are refused.
-- That a level is refused while it's being read only for a real fault, and the words and places in
-  every message.
-- What each pattern symbol allows, and its points. The proofs take those from the program's own tables.
+- That a level is refused while it's being read only for a real fault.
+- The exit codes, and the words and places in every message.
+- What each pattern symbol allows, how a pattern's points are counted, and that a floor or a door with no
+  material needs no pattern. The proofs take those from the program itself.
 - That a refused loop has no door that it could do without, and that a short one is found around one
   misplaced door in a grid. It isn't always the shortest.
-- The order of the tiles' numbers, and writing the squares and lists as JSON and text.
+- Writing: that all three files are saved, with each square in its own row and column, the empty space
+  that a pin leaves, and every room, door and creature.
+- The order of the tiles' numbers.
 - That a level's own files aren't overwritten, that a disk with no room for the new files leaves the old
   ones, that an interrupted save leaves each file whole, and that two runs at once don't mix their files.
 - Size. 10,000 rooms (1.4 million squares) take under a second. Memory is about 220 bytes a drawn
