@@ -91,6 +91,14 @@ fn check_inputs_are_safe(inputs: [cli.File], out: Path) {
 // All three files are written before any is put in place, so a full disk leaves the old set. The
 // lock keeps two runs from leaving some files of each.
 fn save(compiled: World, out: Path) {
+  // No file is replaced until all three have been written. Disk.publish is how a save does that.
+  claim never uses Fs.rename except [Disk.publish]
+  claim before Disk.publish(_, _, _) {
+    output.write_map returned _
+      and output.write_creatures returned _
+      and output.write_preview returned _
+  }
+
   folder = io.Folder.open_or_create(out)
   _lock = folder.lock()
   file_changes.save_many(

@@ -1,6 +1,6 @@
 // These tests run the real main on a simulated machine.
 import server/scenarios {
-  CommandResult, check_concurrent, read_file, run_command, set_disk_fault, write_file,
+  CommandResult, check_concurrent, main_host, read_file, run_command, set_disk_fault, write_file,
 }
 
 const common =
@@ -110,6 +110,27 @@ test "a full disk exits with 3, and leaves the last output alone" with scenarios
     expect run_command("common large -o out").exit_code == 3
     set_disk_fault(:ok)
     expect outputs() == before
+  })
+}
+
+test "wherever in a save the disk fills up, the last output is left alone" with scenarios {
+  with_tool(() => {
+    // Each of its three files takes several writes.
+    write_file("wide", "room p\nat 999 0\ncreature g {"g".repeat(999)}\n{"|#g\n".repeat(140)}")
+    expect run_command("common wide -o out").exit_code == 0
+    after = outputs()
+    needed = after.sum(file => file?.size else panic("it was saved"))
+    expect run_command("common small -o out").exit_code == 0
+    before = outputs()
+    for tenths in 1..=10 {
+      main_host().edit_disk(disk => disk.free_bytes = needed * tenths / 10 - 1)
+      expect run_command("common wide -o out").exit_code == 3
+      expect outputs() == before
+    }
+
+    main_host().edit_disk(disk => disk.free_bytes = needed)
+    expect run_command("common wide -o out").exit_code == 0
+    expect outputs() == after
   })
 }
 
