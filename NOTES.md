@@ -28,6 +28,7 @@
     pulls doors apart or cuts a square off the map: a level whose pins would do either is refused.
 11. The map begins at (0, 0), and ends with the last column and the last row that have a square. Pinning
     changes no square's tile.
+12. A save that fails before all three files are written leaves the last good output alone, at any size.
 
 ## Other rules that a user would notice
 - Of two matching patterns with the same points, the one that's written first wins, in the order of the

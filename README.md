@@ -211,7 +211,8 @@ Proved:
   rectangle fits tightly around its squares. So does the map, except to the west and the north if
   there's a pin.
 - **Saving.** No file is written unless the level has compiled. The step that saves is given that level's
-  world and the `--out` folder. What that step puts in the folder is only tested.
+  world and the `--out` folder. It puts no file in place until the text of all three has been made, at
+  any size. That the text has reached the disk by then, and what it says, are only tested.
 
 Checked on every call, and not proved: that a refused loop's doors lead from room to room and back to
 the start. A library finds that path, and the program would stop with a panic if it didn't join up.
@@ -232,8 +233,10 @@ Only tested:
 - Writing: that all three files are saved, with each square in its own row and column, the empty space
   that a pin leaves, and every room, door and creature.
 - The order of the tiles' numbers.
-- That a level's own files aren't overwritten, that a disk with no room for the new files leaves the old
-  ones, that an interrupted save leaves each file whole, and that two runs at once don't mix their files.
+- That a link, a folder, a full disk or Ctrl-C leaves all the old files if it comes before the new ones
+  are written, even when those are large.
+- That a level's own files aren't overwritten, that an interrupted save leaves each file whole, and that
+  two runs at once don't mix their files.
 - Size. 10,000 rooms (1.4 million squares) take under a second. Memory is about 220 bytes a drawn
   square. Patterns for other kinds and materials don't slow a square down. Pinned at (9999, 9999),
   one room takes about 3 seconds to save and 10,000 take about 11, in no more memory.

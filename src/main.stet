@@ -1,7 +1,7 @@
 // levelmap FILE... [--out FOLDER]
 import cli
-import file_changes
 import io
+import ./drafts { with_draft }
 import ./level
 import ./output
 import ./syntax { Refusal }
@@ -88,8 +88,7 @@ fn check_inputs_are_safe(inputs: [cli.File], out: Path) {
   }
 }
 
-// All three files are written before any is put in place, so a full disk leaves the old set. The
-// lock keeps two runs from leaving some files of each.
+// The lock keeps two runs from leaving some files of each.
 fn save(compiled: World, out: Path) {
   // No file is replaced until all three have been written. Disk.publish is how a save does that.
   claim never uses Fs.rename except [Disk.publish]
@@ -101,20 +100,22 @@ fn save(compiled: World, out: Path) {
 
   folder = io.Folder.open_or_create(out)
   _lock = folder.lock()
-  file_changes.save_many(
-    (edit batch) => for file in Output.all {
-      batch.stage(
-        folder,
-        file.file_name,
-        file_changes.SaveOptions { mode: 0o666 },
-        add => match file {
-          :map => output.write_map(compiled, add)
-          :creatures => output.write_creatures(compiled, add)
-          :preview => output.write_preview(compiled, add)
-        },
-      )
-    }
-  )
+  with_draft(folder, Output.map.file_name, map => {
+    with_draft(folder, Output.creatures.file_name, creatures => {
+      with_draft(folder, Output.preview.file_name, preview => {
+        map.write(add => output.write_map(compiled, add))
+        creatures.write(add => output.write_creatures(compiled, add))
+        preview.write(add => output.write_preview(compiled, add))
+
+        // The map goes last, since freeing a large old one takes a while.
+        creatures.put_in_place()
+        preview.put_in_place()
+        map.put_in_place()
+      })
+    })
+  })
+
+  folder.sync()
 }
 
 fn main() -> u8 {

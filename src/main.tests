@@ -152,6 +152,17 @@ test "whatever interrupts a save, each file is whole, and the next run mends the
   })
 }
 
+test "a save that has succeeded survives a power cut" with scenarios {
+  seed = each(0..10)
+  with_tool(() => {
+    expect run_command("common small -o out").exit_code == 0
+    expect run_command("common large -o out").exit_code == 0
+    after = outputs()
+    main_host().edit_disk(disk => disk.restart(seed))
+    expect outputs() == after
+  })
+}
+
 test "two runs at once leave the files of just one" with scenarios {
   with_tool(() => check_concurrent("common small -o out", "common large -o out"))
 }
