@@ -44,6 +44,32 @@ test "a tie goes to the pattern in the file that's named first" with scenarios {
   })
 }
 
+test "a tile's characters have to agree across files, even if no square uses it" with scenarios {
+  with_tool(() => {
+    floor = "for water\n|???\n|?.?\n|???\n"
+    write_file("a", "tile pool {floor}")
+    write_file("b", "tile pool ~ {floor}tile pool ≈ {floor}")
+    expect run_command("common small a b") == CommandResult {
+      exit_code: 1,
+      stderr: "levelmap: b:5:1: tile pool is shown as `≈` here, but as `~` at b:1:1\n",
+    }
+  })
+}
+
+test "a tile may repeat its character, leave it out, or share it with another" with scenarios {
+  with_tool(() => {
+    write_file(
+      "t",
+      "legend\nwall #\nfloor .\n"
+        + "tile rock X\n|???\n|?#?\n|???\ntile rock\n|???\n|?#.\n|???\n"
+        + "tile rock X\n|???\n|.#?\n|???\ntile post X\n|???\n|.#.\n|???\n",
+    )
+
+    write_file("a", "room yard\n|##.#.##\n")
+    expect run_command("t a t") == CommandResult { stdout: "X#.X.XX\n" }
+  })
+}
+
 test "a refused level leaves the last output alone" with scenarios {
   with_tool(() => {
     expect run_command("common small -o out").exit_code == 0
@@ -176,6 +202,17 @@ test "the example compiles to its preview" with scenarios {
     write_file("tiles", example_tiles)
     write_file("keep", example_keep)
     expect run_command("tiles keep") == CommandResult { stdout: example_preview.utf8_lossy() }
+  })
+}
+
+test "a copied pattern that keeps its tile's name is refused" with scenarios {
+  with_tool(() => {
+    write_file("tiles", example_tiles.replace("tile top_right ┐", "tile top_left ┐"))
+    write_file("keep", example_keep)
+    expect run_command("tiles keep") == CommandResult {
+      exit_code: 1,
+      stderr: "levelmap: tiles:43:1: tile top_left is shown as `┐` here, but as `┌` at tiles:38:1\n",
+    }
   })
 }
 
