@@ -8,6 +8,7 @@ pub data File { name: Text, text: Text }
 
 pub type Level { pub readonly rooms: List<Room>, pub readonly patterns: List<Pattern> }
   claim are_tiles_distinct(@patterns)
+  claim do_glyphs_agree(@patterns)
 
 // The kinds of square that have a tile without any pattern. It's named after the kind.
 pub const plain_kinds: List<Kind> = [:empty, :floor, :door]
@@ -19,6 +20,15 @@ pub spec fn are_tiles_distinct(all: [Pattern]) -> Bool {
   every one in all {
     not is_reserved(one.tile) and every other in all {
       if one.tile == other.tile { one.kind == other.kind and one.material == other.material }
+    }
+  }
+}
+
+// Whether no tile is given two different characters for the preview.
+spec fn do_glyphs_agree(all: [Pattern]) -> Bool {
+  every one in all {
+    every other in all {
+      if one.tile == other.tile and one.glyph is some(a) and other.glyph is some(b) { a == b }
     }
   }
 }

@@ -26,8 +26,8 @@ table OwnLegend | entries: Str                   | dot: Str? | g: Str?  | r: Str
 // lists.
 data Paint { wall: Text? = none, ground: Text? = none, door: Text? = none }
 
-// A tile with one pattern, whose nine symbols are in reading order.
-data Tile { symbols: Text, glyph: Char? = none, material: Text? = none }
+// One of a tile's patterns, whose nine symbols are in reading order.
+data Tile { name: Text = "", symbols: Text, glyph: Char? = none, material: Text? = none }
 
 data Plan {
   rooms: List<Map<Spot, Char>> = [],
@@ -122,6 +122,7 @@ fn random_plan(seed: u64, has_materials: Bool, has_pins: Bool) -> Plan {
   if rng.below(8) == 0 { plan.spoil_a_door(edit rng) }
   if has_materials { plan.add_materials(edit rng) }
   if has_pins { plan.add_pins(edit rng) }
+  plan.name_tiles(edit rng)
   plan
 }
 
@@ -178,6 +179,22 @@ fn Plan.add_pins(edit self, edit rng: random.Rng) {
   }
 }
 
+// Some patterns join an earlier one's tile. They mostly give its character or none, but a few keep
+// their own.
+fn Plan.name_tiles(edit self, edit rng: random.Rng) {
+  is_careless = rng.below(16) == 0
+  for i in 0..@patterns.size {
+    earlier = copy @patterns[rng.below(max(i, 1))]
+    edit tile = @patterns[i]
+    tile.name = "t{i}"
+    is_alike = (earlier.symbols[4], earlier.material) == (tile.symbols[4], tile.material)
+    if i == 0 or not is_alike or rng.below(2) == 0 { continue }
+    tile.name = earlier.name
+    if not is_careless or rng.below(2) == 0 { tile.glyph = earlier.glyph }
+    if rng.below(3) == 0 { tile.glyph = none }
+  }
+}
+
 // Draws a third door, a lone one, or two that can't meet.
 fn Plan.spoil_a_door(edit self, edit rng: random.Rng) {
   letter = if rng.below(3) == 0 and @joins.size > 0 {
@@ -218,9 +235,9 @@ fn Plan.legend_sections(self) -> List<Text> {
 }
 
 fn Plan.tile_section(self, i: Int) -> Text {
-  Tile { symbols: p, glyph, material } = @patterns[i]
-  ending = if material is some(name) { "for {name}" } else { "" }
-  "tile t{i} {glyph else ' '} {ending}\n|{p[..3]}\n|{p[3..6]}\n|{p[6..]}\n"
+  Tile { name, symbols: p, glyph, material } = @patterns[i]
+  ending = if material is some(stuff) { "for {stuff}" } else { "" }
+  "tile {name} {glyph else ' '} {ending}\n|{p[..3]}\n|{p[3..6]}\n|{p[6..]}\n"
 }
 
 fn Plan.room_section(self, i: Int) -> Text {
@@ -370,6 +387,7 @@ data MapFile is Json {
 data Picture { preview: Text = "", map: MapFile = MapFile {}, creatures: List<CreatureLine> = [] }
 
 type Outcome =
+  | two_characters(tile: Text, later: Char, earlier: Char)
   | unpaired(Char)
   | apart(room: Int)
   | open_loop
@@ -381,6 +399,15 @@ type Outcome =
   | built(Picture, shares_a_wall: Bool)
 
 fn modeled(plan: Plan) -> Outcome {
+  for i, later in plan.patterns {
+    own = later.glyph else continue
+    for earlier in plan.patterns[..i] {
+      if earlier.glyph is some(other) and other != own and earlier.name == later.name {
+        return :two_characters(later.name, own, other)
+      }
+    }
+  }
+
   if plan.spoiled is some(letter) { return :unpaired(letter) }
   var reached = Set.of([0])
   for _ in plan.rooms {
@@ -438,7 +465,7 @@ fn modeled(plan: Plan) -> Outcome {
       if best_pattern(plan.patterns, around) is some(best) {
         shown = plan.patterns[best].glyph else if middle == '#' { '#' } else { glyph }
         line.push_char(if plan.legends[owner].creature(glyph) is none { shown } else { glyph })
-        row.push(3 + best)
+        row.push(picture.map.tiles.find(plan.patterns[best].name) else panic("it's listed"))
       } else if middle == '#' or material is not none {
         lacks_a_pattern = true
       } else {
@@ -474,8 +501,9 @@ fn listed(plan: Plan, placed: [Map<Spot, Char>]) -> Picture {
     },
   }
 
-  for i, tile in plan.patterns {
-    picture.map.tiles.push("t{i}")
+  for tile in plan.patterns {
+    if picture.map.tiles.has(tile.name) { continue }
+    picture.map.tiles.push(tile.name)
     picture.map.kinds.push(match tile.symbols[4] {
       '#' => "wall"
       '.' => "floor"
@@ -574,6 +602,11 @@ test "the compiler agrees with the model" {
     plan = random_plan(u64(seed), has_materials, has_pins)
     files = plan.files(u64(seed))
     match modeled(plan) {
+      :two_characters(tile, later, earlier) => {
+        expect refusal_of(files)
+          .starts_with("tile {tile} is shown as `{later}` here, but as `{earlier}` at ")
+        seen.increment("two characters")
+      }
       :unpaired(letter) => {
         message = refusal_of(files)
         expect message.starts_with("door {letter} ")
@@ -621,7 +654,7 @@ test "the compiler agrees with the model" {
     }
   }
 
-  expect seen.size == (if has_materials { 12 } else { 11 }) + (if has_pins { 4 } else { 0 })
+  expect seen.size == (if has_materials { 13 } else { 12 }) + (if has_pins { 4 } else { 0 })
   expect seen.all((_, count) => count >= 10)
 }
 
