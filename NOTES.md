@@ -23,12 +23,13 @@
 8. A pattern for a special case is never hidden by a more general one, with `s` and `x` too. A special
    case allows no more than the other pattern at any neighbor, and less at one or more.
 9. A level from before materials gives the same output, apart from the lists `kinds` and `materials`,
-   and about as fast.
+   and about as fast, unless it breaks rule 13.
 10. In every world map that's written, a pinned room is listed at exactly its two numbers. A pin never
     pulls doors apart or cuts a square off the map: a level whose pins would do either is refused.
 11. The map begins at (0, 0), and ends with the last column and the last row that have a square. Pinning
     changes no square's tile.
 12. A save that fails before all three files are written leaves the last good output alone, at any size.
+13. No tile is given two different preview characters in a level that compiles, even if no square uses it.
 
 ## Other rules that a user would notice
 - Of two matching patterns with the same points, the one that's written first wins, in the order of the

@@ -90,6 +90,8 @@ nothing matches is refused, which catches a misspelled material. The message dra
 
 The tile's character is for the preview. If you leave it out, a wall shows as `#`, and a floor or a door
 as you drew it. A creature always shows as itself, and the map has its floor's tile there.
+If two patterns of one tile give different characters, the level is refused, which catches a pattern that
+was copied without changing its name. A pattern may still leave it out, and different tiles may share one.
 
 ## Materials
 Any legend entry may end with a material, which is a name of your choice. A heading that ends with
@@ -184,7 +186,8 @@ Proved:
 - **Reading.** No room or pattern is lost, added or put out of order. Each room has just the squares,
   creatures and doors that its drawing and the legends give it, and its own entries override the shared
   ones. Each square has its entry's material. A floor whose entry names none has the room's ground, or
-  else the shared one. All of a tile's patterns have one kind and material.
+  else the shared one. All of a tile's patterns have one kind and material, and no two of them give
+  different characters.
 - **Doors.** In its own room, each door has floor behind it and nothing in front. It has one partner, in
   another room, and they end up side by side, facing each other.
 - **Squares.** The world has every square that was drawn, and no others. Rooms overlap only at walls of

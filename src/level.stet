@@ -91,6 +91,7 @@ fn gather(sections: [Section], legend: Legend) -> Level {
 
   var all_rooms = List<Room>(), room_sources = Map<Text, Source>()
   var all_patterns = List<Pattern>(), first_patterns = Map<Text, (Pattern, Source)>()
+  var first_glyphs = Map<Text, (Char, Source)>()
   for done, section in sections {
     invariant has_patterns_of(all_patterns, sections[..done])
     invariant every pattern in all_patterns {
@@ -98,6 +99,10 @@ fn gather(sections: [Section], legend: Legend) -> Level {
         and first_patterns.get(pattern.tile) is some((first, _))
         and first.kind == pattern.kind
         and first.material == pattern.material
+    }
+
+    invariant every pattern in all_patterns {
+      pattern.glyph is none or first_glyphs.get(pattern.tile)?.0 == pattern.glyph
     }
 
     match section.heading {
@@ -111,6 +116,15 @@ fn gather(sections: [Section], legend: Legend) -> Level {
           fail section.source.refusal(
             "tile {name} is for a {here} here, but for a {there} at {earlier.text()}"
           )
+        }
+
+        if glyph is some(own) {
+          (shown, shown_at) = first_glyphs.get_or_insert(name, (own, section.source))
+          if own != shown {
+            fail section.source.refusal(
+              "tile {name} is shown as `{own}` here, but as `{shown}` at {shown_at.text()}"
+            )
+          }
         }
 
         all_patterns.push(pattern)

@@ -13,7 +13,7 @@ const two_rooms = """
     |???
     |?#?
     |?+?
-  tile any ░
+  tile any ▒
     |???
     |?#?
     |?.?
@@ -28,7 +28,7 @@ const two_rooms = """
 fn world_of(text: Str) -> World { world.compile(level_of(text)) }
 
 test "the preview shows walls by their patterns, and the rest as it was drawn" {
-  expect written(world_of(two_rooms), write_preview) == "  ▄░░\ngAA.g\n▒\n"
+  expect written(world_of(two_rooms), write_preview) == "  ▄▒▒\ngAA.g\n▒\n"
 }
 
 test "the map numbers each tile once, in the order they're written" {
