@@ -16,12 +16,23 @@ def cpu_seconds():
     return usage.ru_utime + usage.ru_stime
 
 
+def time_preview(text, expected):
+    with open("level", "w") as level:
+        level.writelines([HEADER] + text)
+    start = cpu_seconds()
+    printed = subprocess.check_output([os.environ["PROGRAM"], "level"], text=True)
+    assert printed == "".join(line + "\n" for line in expected)
+    return cpu_seconds() - start
+
+
 # Puts a room at each (column, row), checks the preview, and returns the time that it took.
-def preview(places):
-    text, taken = [HEADER], set(places)
+def preview(places, pin=(0, 0)):
+    text, taken = [], set(places)
     expected = [[] for _ in range(HEIGHT * (max(row for _, row in places) + 1))]
     for column, row in sorted(places):
         text.append(f"room r{column}_{row}\n")
+        if (column, row) == (0, 0) and pin != (0, 0):
+            text.append(f"at {pin[0]} {pin[1]}\n")
         side = dict.fromkeys("NSWE", "#")
         for glyph, dx, dy in DOORS:
             if (column + dx, row + dy) in taken:
@@ -31,14 +42,23 @@ def preview(places):
         for y, line in enumerate(drawing):
             text.append(f"|{line}\n")
             expected[row * HEIGHT + y].append(line)
-    with open("level", "w") as level:
-        level.writelines(text)
-    start = cpu_seconds()
-    printed = subprocess.check_output([os.environ["PROGRAM"], "level"], text=True)
-    assert printed == "".join("".join(line) + "\n" for line in expected)
-    return cpu_seconds() - start
+    return time_preview(text, [""] * pin[1] + [" " * pin[0] + "".join(line) for line in expected])
 
 
 in_line = preview([(column, 0) for column in range(2 * ARM + 1)])
-bent = preview([(0, row) for row in range(ARM + 1)] + [(1 + column, 0) for column in range(ARM)])
-assert bent < 5 * in_line, f"{bent:.2f} s for an L, {in_line:.2f} s in a line"
+
+# One arm runs south, and the other runs east from its top, from its middle or from its bottom.
+south = [(0, row) for row in range(ARM + 1)]
+sprawling = {
+    f"an arm at row {row}": (south + [(1 + column, row) for column in range(ARM)], (0, 0))
+    for row in (0, ARM // 2, ARM)
+}
+
+# A pin makes rows with no square at all, and one room can sprawl by itself.
+sprawling["a far pin"] = ([(column, 0) for column in range(2 * ARM + 1)], (9999, 9999))
+times = {shape: preview(*level) for shape, level in sprawling.items()}
+rows = ["#" * (ARM * WIDTH)] + ["#", ""] * (ARM * HEIGHT // 2) + ["#"]
+times["one room"] = time_preview(["room bent\n"] + [f"|{row}\n" for row in rows], rows)
+
+slow = [f"{time:.2f} s with {shape}" for shape, time in times.items() if time >= 5 * in_line]
+assert not slow, f"{', '.join(slow)}, but {in_line:.2f} s in a line"
