@@ -176,7 +176,11 @@ column and the last row that have a square. With no pin, it begins with the firs
   also lists the `rooms` (`name`, `x`, `y`, `width`, `height`) and `doors` (`name`, `room`, `x`, `y`,
   `facing`).
 - **creatures.json** lists each creature's `name`, `room`, `x` and `y`.
-- **preview.txt** has one character for each square.
+- **preview.txt** has one character for each square, as far as the last one in each row.
+
+The map lists empty squares too, so its size, and the time to save it, grow with its width times its
+height. An L of 1,001 rooms, each 7 by 5, makes a world.json of 18 MB, and one of 10,001 makes 1.8 GB. The
+preview's time follows only what's drawn and what's printed, so it's quick for either.
 
 ## What's proved, and what's tested
 The proofs begin once each line of the files has been parsed, and end with the tiles and lists that are
@@ -212,7 +216,7 @@ Proved:
   calls for. At that number, `kinds` and `materials` have the kind and the material that were drawn there.
   Each creature and door is listed once, where it was drawn, on a floor or a door of the map. Each room's
   rectangle fits tightly around its squares. So does the map, except to the west and the north if
-  there's a pin.
+  there's a pin. The end that's found for each row of the preview is just after its last square.
 - **Saving.** No file is written unless the level has compiled. The step that saves is given that level's
   world and the `--out` folder. It puts no file in place until the text of all three has been made, at
   any size. That the text has reached the disk by then, and what it says, are only tested.
@@ -240,9 +244,10 @@ Only tested:
   are written, even when those are large.
 - That a level's own files aren't overwritten, that an interrupted save leaves each file whole, and that
   two runs at once don't mix their files.
-- Size. 10,000 rooms (1.4 million squares) take under a second. Memory is about 220 bytes a drawn
-  square. Patterns for other kinds and materials don't slow a square down. Pinned at (9999, 9999),
-  one room takes about 3 seconds to save and 10,000 take about 11, in no more memory.
+- Size. 10,000 rooms (1.4 million squares) take under a second if they're close together, and so does
+  the preview of an L of 10,001. Memory is about 220 bytes a drawn square. Patterns for other kinds and
+  materials don't slow a square down. Pinned at (9999, 9999), one room takes about 3 seconds to save and
+  10,000 take about 11, in no more memory.
 
 All three files, or the reason for a refusal, are compared with a plain model on 8,000 random levels,
 and on the same again with materials, grounds and patterns for floors and doors. Both sets are run again

@@ -61,12 +61,31 @@ fn look(world: World, place: Point) -> (Str, Char) {
 }
 
 pub fn write_preview(world: World, add: fn([u8]) fails io.Error) {
-  for y in world.area.top..=world.area.bottom {
+  for row, end in row_ends(world) {
+    y = world.area.top + row
     var line = ""
-    for x in world.area.left..=world.area.right { line.push_char(look(world, Point { x, y }).1) }
-    add(line.trim_end())
+    for x in world.area.left..end { line.push_char(look(world, Point { x, y }).1) }
+    add(line)
     add("\n")
   }
+}
+
+// For each of the map's rows, the x just past its last square. The preview looks no farther, so
+// that its time follows what it prints, and not the map's area.
+fn row_ends(world: World) -> List<Int> {
+  claim result.size == world.area.height()
+  claim every place, _ in world.cells { place.x < result[place.y - world.area.top] }
+  claim every row, end in result {
+    end == world.area.left or grid.get_at(world.cells, end - 1, world.area.top + row) is not none
+  }
+
+  var ends = List.filled(world.area.height(), world.area.left)
+  for place, _ in world.cells {
+    edit end = ends[place.y - world.area.top]
+    end = max(end, place.x + 1)
+  }
+
+  ends
 }
 
 pub fn write_creatures(world: World, add: fn([u8]) fails io.Error) {
