@@ -44,6 +44,15 @@ expect_exit 2 "$PROGRAM" kept/world.json --out folder_link
 expect_text err 'would be overwritten'
 diff level kept/world.json
 
+# An output that's a link gets one line that says so.
+mkdir game linked
+echo old > game/world.json
+ln -s ../game/world.json linked/world.json
+expect_exit 3 "$PROGRAM" level --out linked
+echo "levelmap: can't write the output: linked/world.json: it's a symbolic link, which isn't followed" |
+  diff - err
+expect_text game/world.json old
+
 printf 'room r\n|#\n' > broken
 expect_exit 1 "$PROGRAM" broken --out never
 expect_text err "broken:2:2: \`#\` isn't in the legend"
