@@ -1,0 +1,64 @@
+#!/usr/bin/env python3
+# Puts each kind of symbolic link in the place of each output. $PROGRAM has to say so in one line,
+# and write nothing.
+import itertools
+import os
+import subprocess
+
+HERE = os.path.realpath(".")
+NAMES = ["world.json", "creatures.json", "preview.txt"]
+
+
+def write(path, text):
+    with open(path, "w") as file:
+        file.write(text)
+
+
+def compile_into(folder):
+    command = [os.environ["PROGRAM"], "tiles", "out/rooms", "--out", folder]
+    return subprocess.run(command, capture_output=True, text=True)
+
+
+def snapshot():
+    paths = [f"{folder}/{name}" for folder, subs, files in os.walk(".") for name in subs + files]
+    return {path: (os.lstat(path).st_ino, os.lstat(path).st_size) for path in paths}
+
+
+os.makedirs("out/sub")
+os.mkdir("game")
+write("tiles", "tile rock\n|???\n|?#?\n|???\n")
+write("out/rooms", "room r\nwall #\n|#\n")
+write("out/notes", "notes")
+write("game/map", "map")
+for at, target in [
+    ("alias", "out"),
+    ("out/to_game", "../game"),
+    ("out/to_sub", "sub"),
+    ("out/loop", "loop"),
+    ("out/sub/to_rooms", "../rooms"),
+    ("out/sub/to_map", f"{HERE}/game/map"),
+]:
+    os.symlink(target, at)
+
+# The output folder itself may be a link.
+assert compile_into("alias").returncode == 0 and open("out/preview.txt").read() == "#\n"
+
+ELSEWHERE = [
+    *("notes", "sub", ".", "nowhere", "nowhere/../..", "notes/x", "notes/../..", "loop", "x" * 300),
+    *("..", "../game/map", "../nowhere", "../tiles", "../out/rooms", "to_game/map", "sub/to_map"),
+    *("sub/../../tiles", "/", "/dev/null", "/dev/stdout", f"{HERE}/game/map", f"{HERE}/outer"),
+    *(f"{HERE}/out", f"{HERE}/out/notes", f"{HERE}/out/../tiles", b"\xff", *NAMES),
+]
+TO_THE_LEVEL = ["rooms", "./rooms", "sub//../rooms", "to_sub/to_rooms", f"{HERE}/out/rooms"]
+
+for folder, name, target in itertools.product(["out", "alias"], NAMES, ELSEWHERE + TO_THE_LEVEL):
+    os.rename(f"out/{name}", "kept")
+    os.symlink(target, f"out/{name}")
+    before = snapshot()
+    run = compile_into(folder)
+    case = f"{folder}/{name} -> {target}: exit {run.returncode}: {run.stderr}"
+    assert run.returncode == (2 if target in TO_THE_LEVEL else 3), case
+    assert run.stdout == "" and run.stderr.count("\n") == 1, case
+    assert f" {folder}/{name}: it's a symbolic link" in run.stderr, case
+    assert snapshot() == before, case
+    os.rename("kept", f"out/{name}")
