@@ -68,5 +68,7 @@
 - No blank line or comment may come between a drawing's rows. A bare `|` is an empty row.
 - A room doesn't have to be walled in.
 - A run that's killed may leave hidden temporary files in the output folder, until the next run.
-- If an output file is a symbolic link, the run exits with 3 and writes nothing.
+- If an output file is a symbolic link, the run says so in one line, writes nothing and exits with 3. It
+  exits with 2 if the link stays in the output folder, and leads to one of the level's files. A link
+  that goes through another link outside the folder has left it. The output folder itself may be a link.
 - If an output file would replace one of the level's files, the run exits with 2 and writes nothing.

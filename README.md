@@ -27,7 +27,8 @@ text preview.
 
 It exits with 1 if the level is refused, and says where and why. It exits with 2 for a wrong command
 line or a file that can't be read, and with 3 if the output can't be written. A closed pipe, as with
-`| head`, ends it quietly with 141.
+`| head`, ends it quietly with 141. An output file can't be a symbolic link, so to write into the game's
+own folder, give that folder to `--out`, or make the output folder a link to it.
 
 ## Writing a level
 A level is one or more UTF-8 files of `legend`, `tile` and `room` sections, in any order. Each row of
@@ -232,7 +233,7 @@ Only tested:
   the sections keep the order of the files on the command line.
 - That two grounds in one room are refused.
 - That a level is refused while it's being read only for a real fault.
-- The exit codes, and the words and places in every message.
+- The exit codes, and the words and places in every message, including the one for an output that's a link.
 - What each pattern symbol allows, how a pattern's points are counted, and that a floor or a door with no
   material needs no pattern. The proofs take those from the program itself.
 - That a refused loop has no door that it could do without, and that a short one is found around one

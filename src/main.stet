@@ -4,6 +4,7 @@ import io
 import ./drafts { with_draft }
 import ./level
 import ./output
+import ./symlinks
 import ./syntax { Refusal }
 import ./world { World }
 
@@ -81,7 +82,12 @@ fn run(options: Options) {
 fn check_inputs_are_safe(inputs: [cli.File], out: Path) {
   for input in inputs {
     for each_output in Output.all {
-      if io.is_same_file(input.path(), "{out}/{each_output.file_name}") {
+      path: Path = "{out}/{each_output.file_name}"
+      if symlinks.is_link(path) {
+        if symlinks.leads_to(out, each_output.file_name, input.path()) {
+          fail Failure.bad_input("{path.display()}: it's a symbolic link to a file of the level")
+        }
+      } else if io.is_same_file(input.path(), path) {
         fail Failure.bad_input("{input.text()} is part of the level, and would be overwritten")
       }
     }
@@ -100,6 +106,10 @@ fn save(compiled: World, out: Path) {
 
   folder = io.Folder.open_or_create(out)
   _lock = folder.lock()
+  for file in Output.all {
+    if folder.stat(file.file_name)?.kind == :link { fail folder.error(file.file_name, :link) }
+  }
+
   with_draft(folder, Output.map.file_name, map => {
     with_draft(folder, Output.creatures.file_name, creatures => {
       with_draft(folder, Output.preview.file_name, preview => {

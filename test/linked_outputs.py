@@ -50,6 +50,7 @@ ELSEWHERE = [
     *(f"{HERE}/out", f"{HERE}/out/notes", f"{HERE}/out/../tiles", b"\xff", *NAMES),
 ]
 TO_THE_LEVEL = ["rooms", "./rooms", "sub//../rooms", "to_sub/to_rooms", f"{HERE}/out/rooms"]
+TO_THE_LEVEL.append(f"{HERE}//./out/rooms")
 
 for folder, name, target in itertools.product(["out", "alias"], NAMES, ELSEWHERE + TO_THE_LEVEL):
     os.rename(f"out/{name}", "kept")
