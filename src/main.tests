@@ -70,6 +70,13 @@ test "a tile may repeat its character, leave it out, or share it with another" w
   })
 }
 
+test "a file with rooms that's given twice is refused for that" with scenarios {
+  with_tool(() => {
+    expect run_command("common small small")
+      == CommandResult { exit_code: 1, stderr: "levelmap: small has rooms, and is given twice\n" }
+  })
+}
+
 test "a refused level leaves the last output alone" with scenarios {
   with_tool(() => {
     expect run_command("common small -o out").exit_code == 0
