@@ -77,6 +77,44 @@ test "a file with rooms that's given twice is refused for that" with scenarios {
   })
 }
 
+table Operand | has_rooms: Bool {
+  common      | false
+  blank       | false
+  west        | true
+  east        | true
+}
+
+test "naming a file again changes nothing, unless it has rooms" with scenarios {
+  operands = List.filled_by(each(2..=4), _ => each(Operand.all))
+  with_tool(() => {
+    write_file("blank", "// room r\n")
+    write_file("west", "room p\n|#.A\n")
+    write_file("east", "legend\nfloor .\nroom q\n|A.\n")
+    var once = List<Text>(), repeated = List<Text>()
+    for operand in operands {
+      if operand.has_rooms and once.has(operand.name) { repeated.push(operand.name) }
+      once.push_unique(operand.name)
+    }
+
+    expected = if repeated.first() is some(name) {
+      CommandResult { exit_code: 1, stderr: "levelmap: {name} has rooms, and is given twice\n" }
+    } else {
+      run_command(once.join(" "))
+    }
+
+    expect run_command(operands.map(operand => operand.name).join(" ")) == expected
+  })
+}
+
+test "a file that's spelled in two ways clashes at two places" with scenarios {
+  with_tool(() => {
+    expect run_command("common small ./small") == CommandResult {
+      exit_code: 1,
+      stderr: "levelmap: ./small:1:1: there's already a room p at small:1:1\n",
+    }
+  })
+}
+
 test "a refused level leaves the last output alone" with scenarios {
   with_tool(() => {
     expect run_command("common small -o out").exit_code == 0
