@@ -48,6 +48,8 @@
 - When several loops can't close, the one that's named is the shortest of up to 100 that are tried, near
   the first room. It may not be the shortest of all.
 - A run reports only the first fault that it finds.
+- A file is "given twice" only if it's spelled the same way. Under two spellings, its first room clashes
+  with itself, and the message has both.
 - A refused loop's doors are named in the order that you'd walk it.
 - A name is one word, and upper and lower case differ. No two rooms have the same name, and a tile
   can't be called `empty`, `floor` or `door`. A material can.

@@ -32,7 +32,8 @@ own folder, give that folder to `--out`, or make the output folder a link to it.
 
 ## Writing a level
 A level is one or more UTF-8 files of `legend`, `tile` and `room` sections, in any order. Each row of
-a drawing begins with `|`. Indentation is free, and a line that begins with `//` is a comment.
+a drawing begins with `|`. Indentation is free, and a line that begins with `//` is a comment. A file
+with rooms is refused if it's given twice, but one without them may be.
 
 ```
 legend
@@ -231,7 +232,7 @@ and random levels.
 Only tested:
 - Parsing: each line's names, characters and numbers (a pin's too), which heading it's under, and that
   the sections keep the order of the files on the command line.
-- That two grounds in one room are refused.
+- That two grounds in one room are refused, and so is a file with rooms that's given twice.
 - That a level is refused while it's being read only for a real fault.
 - The exit codes, and the words and places in every message, including the one for an output that's a link.
 - What each pattern symbol allows, how a pattern's points are counted, and that a floor or a door with no

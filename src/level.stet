@@ -38,8 +38,20 @@ pub fn read_level(files: [File]) -> Level {
     last gather returned gathered and identical(result, gathered)
   }
 
-  var sections = List<Section>()
-  for file in files { sections.append(syntax.parse(file.name, file.text)) }
+  var sections = List<Section>(), files_with_rooms = Set<Text>()
+  for file in files {
+    parsed = syntax.parse(file.name, file.text)
+    if parsed.any(section => section.heading is :room(_)) {
+      if files_with_rooms.has(file.name) {
+        fail Refusal { source: none, message: "{file.name} has rooms, and is given twice" }
+      }
+
+      files_with_rooms.add(file.name)
+    }
+
+    sections.append(parsed)
+  }
+
   gather(sections, shared_legend(sections))
 }
 

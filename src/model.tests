@@ -279,7 +279,7 @@ fn Plan.files(self, seed: u64) -> List<level.File> {
   for turn in turns {
     // The names are random, so that sorting them wouldn't give their order.
     if files.is_empty() or rng.below(10) == 0 {
-      files.push(level.File { name: "f{rng.below(1000)}", text: "" })
+      files.push(level.File { name: "f{rng.below(1000)}_{files.size}", text: "" })
     }
 
     files[files.size - 1].text.add(piles[turn].remove(0))
