@@ -1,11 +1,9 @@
 # Notes
 
 ## Open questions
-- Should a level be refused when a pin leaves too little space to the west or the north for the other
-  rooms? It is for now, since the map begins at (0, 0), the pin can't move and no square may be cut off.
-  So nothing can be added to the west of a room that's pinned at x = 0. That would take negative coordinates.
-- May a pinned room stand apart, with no doors that lead to it? It's still refused, since the ticket on
-  pins doesn't lift that rule.
+- Should a level's file be readable if it's a link inside the output folder that leads out of it, as with
+  a shared tiles.level and `--out .`? The run exits with 2, says that access is denied, and gives advice
+  on package.stet. Reading it would take more access than the program has.
 
 ## Rules that must always hold
 1. Two doors with the same name end up side by side, facing each other.
@@ -57,11 +55,14 @@
   may follow a character that isn't ASCII. Names are compared exactly, so `é` isn't `e` with an accent added.
 - A line ends with LF or CR LF. Any other line break inside a line is refused, even in a comment.
 - A legend's or a tile's character is visible and one column wide, so that rows line up as they look.
-  That rules out most emoji.
+  That rules out most emoji. Right-to-left letters are allowed, and count in the order that they're stored.
 - A character has one meaning in the shared legend, and one in a room's. Repeating an entry is fine,
   and so is repeating a `ground`. Entries are compared as they're written, so `floor .` and
   `floor . moss` differ even under `ground moss`.
 - Pins are compared as numbers, so `at 03 2` repeats `at 3 2`.
+- There are no negative coordinates, so nothing can be added to the west of a room that's pinned at x = 0.
+- A pin holds only a room's corner. Moving its west wall out moves all that's inside it.
+- A room's entries and its pin may come after its drawing.
 - The limit of 9999 is on a pin's numbers. A room may reach beyond it, or follow its doors there.
 - Pins are checked against the doors and the map's edges only once the level has no other fault. The
   first pinned room places the map, so a later pin that disagrees with it is the one that's blamed.

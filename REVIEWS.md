@@ -1,4 +1,6 @@
 # Reviews
+Each is as it was written. The bug of 2027-01-07 has since been fixed, and the owner has settled the
+questions of both. NOTES.md and README.md have today's rules.
 
 ## 2027-01-06, at 9cfa6fd (after pins)
 **No bug was found.**
