@@ -182,7 +182,7 @@ column and the last row that have a square. With no pin, it begins with the firs
 
 The map lists empty squares too, so its size, and the time to save it, grow with its width times its
 height. An L of 1,001 rooms, each 7 by 5, makes a world.json of 18 MB, and one of 10,001 makes 1.8 GB. The
-preview's time follows only what's drawn and what's printed, so it's quick for either.
+preview's time follows only what's drawn and what's printed, which includes the spaces before a square.
 
 ## What's proved, and what's tested
 The proofs begin once each line of the files has been parsed, and end with the tiles and lists that are
@@ -247,9 +247,9 @@ Only tested:
 - That a level's own files aren't overwritten, that an interrupted save leaves each file whole, and that
   two runs at once don't mix their files.
 - Size. 10,000 rooms (1.4 million squares) take under a second if they're close together, and so does
-  the preview of an L of 10,001. Memory is about 220 bytes a drawn square. Patterns for other kinds and
-  materials don't slow a square down. Pinned at (9999, 9999), one room takes about 3 seconds to save and
-  10,000 take about 11, in no more memory.
+  the preview of an L of 10,001 whose arms run east and south. Memory is about 220 bytes a drawn square.
+  Patterns for other kinds and materials don't slow a square down. Pinned at (9999, 9999), one room takes
+  about 3 seconds to save and 10,000 take about 11, in no more memory.
 
 All three files, or the reason for a refusal, are compared with a plain model on 8,000 random levels,
 and on the same again with materials, grounds and patterns for floors and doors. Both sets are run again
