@@ -30,6 +30,9 @@ line or a file that can't be read, and with 3 if the output can't be written. A 
 `| head`, ends it quietly with 141. An output file can't be a symbolic link, so to write into the game's
 own folder, give that folder to `--out`, or make the output folder a link to it.
 
+A level's file can't be read if it's a link inside the output folder that leads out of it, as with a link
+to a shared tiles.level and `--out .`. Name the real file, or use another output folder.
+
 ## Writing a level
 A level is one or more UTF-8 files of `legend`, `tile` and `room` sections, in any order. Each row of
 a drawing begins with `|`. Indentation is free, and a line that begins with `//` is a comment. A file
@@ -71,8 +74,8 @@ nothing in front, which is the way it faces. For a wide doorway, draw several pa
 
 **Tiles.** `tile NAME CHARACTER` is followed by a 3 by 3 pattern. Its middle is `#`, `.` or `+`, and
 says whether it's for walls, floors or doors. Of the patterns that match a square, the one with the most
-points wins, and the earlier one wins a tie. A tile can have several patterns, all for the same kind and
-material, and a pattern that no square uses is fine.
+points wins, and the earlier one wins a tie, in the order of the files on the command line. A tile can have
+several patterns, all for the same kind and material, and a pattern that no square uses is fine.
 
 | Symbol | The neighbor is | Points |
 |-|-|-|

@@ -53,6 +53,15 @@ echo "levelmap: can't write the output: linked/world.json: it's a symbolic link,
   diff - err
 expect_text game/world.json old
 
+# A level's file can't be a link that leads out of the output folder, but there are two ways around.
+mkdir team
+ln -s ../level team/shared
+expect_exit 2 "$PROGRAM" team/shared --out team
+expect_text err 'team/shared: access is denied'
+[ "$(ls -A team)" = shared ]
+expect_exit 0 "$PROGRAM" level --out team
+expect_exit 0 "$PROGRAM" team/shared --out team/build
+
 printf 'room r\n|#\n' > broken
 expect_exit 1 "$PROGRAM" broken --out never
 expect_text err "broken:2:2: \`#\` isn't in the legend"
