@@ -1,19 +1,7 @@
-import ./helpers { level_of }
+import ./helpers { level_of, refusal_of, with_legend }
 
 fn origins_of(text: Str) -> List<(Int, Int)> {
   arrange(level_of(text).rooms).map(origin => (origin.x, origin.y))
-}
-
-fn refusal_of(text: Str) -> Text {
-  rooms = level_of(text).rooms
-  _ = arrange(rooms) catch e {
-    return match e {
-      Refusal(refusal) => refusal.text()
-      OpenLoop(open) => open.refusal(rooms).text()
-    }
-  }
-
-  "accepted"
 }
 
 // Four rooms in a ring, which closes if `last` is `closing_room`.
@@ -23,23 +11,25 @@ fn ring(last: Str) -> Text {
 
 const closing_room = "|D#\n|.C"
 
-test "a lone room stays where it is" { expect origins_of("room p\n|.") == [(0, 0)] }
+test "a lone room stays where it is" { expect origins_of(with_legend("room p\n|.")) == [(0, 0)] }
 
 test "rooms are placed on every side, whichever is written first" {
   expect origins_of(
-    "room hub\n|#A#\n|D.B\n|#C#\nroom n\n|.\n|A\nroom e\n|##\n|B.\nroom s\n|#C\n|#.\nroom w\n|..D"
+    with_legend(
+      "room hub\n|#A#\n|D.B\n|#C#\nroom n\n|.\n|A\nroom e\n|##\n|B.\nroom s\n|#C\n|#.\nroom w\n|..D"
+    )
   ) == [(0, 0), (1, -2), (3, 0), (0, 3), (-3, 1)]
-  expect origins_of("room far\n|B.\nroom near\n|.A\nroom middle\n|A.B")
+  expect origins_of(with_legend("room far\n|B.\nroom near\n|.A\nroom middle\n|A.B"))
     == [(0, 0), (-5, 0), (-3, 0)]
 }
 
 test "a loop that closes is accepted" {
-  expect origins_of(ring(closing_room)) == [(0, 0), (2, 0), (2, 2), (0, 2)]
-  expect origins_of("room p\n|.A\n|.B\nroom q\n|A.\n|B.") == [(0, 0), (2, 0)]
+  expect origins_of(with_legend(ring(closing_room))) == [(0, 0), (2, 0), (2, 2), (0, 2)]
+  expect origins_of(with_legend("room p\n|.A\n|.B\nroom q\n|A.\n|B.")) == [(0, 0), (2, 0)]
 }
 
 test "a loop that can't close is refused, with its doors in order" {
-  expect refusal_of(ring("|D##\n|.##\n|..C")) == """
+  expect refusal_of(with_legend(ring("|D##\n|.##\n|..C"))) == """
     a:13:4: the loop through doors d, a, b, c can't close
       d joins s (a:11:2) to p (a:3:2)
       a joins p (a:2:3) to q (a:5:2)
@@ -50,20 +40,22 @@ test "a loop that can't close is refused, with its doors in order" {
 }
 
 test "a door that only leads to the loop isn't named" {
-  expect refusal_of("room porch\n|.E\nroom p\n|E.A\n|#.B\nroom q\n|A.\n|#.\n|#.\n|B.") == """
-    a:10:2: the loop through doors a, b can't close
-      a joins q (a:7:2) to p (a:4:4)
-      b joins p (a:5:4) to q (a:10:2)
-      With the others lined up, b in q is 2 squares too far south.
-    """
+  expect refusal_of(with_legend("room porch\n|.E\nroom p\n|E.A\n|#.B\nroom q\n|A.\n|#.\n|#.\n|B."))
+    == """
+      a:10:2: the loop through doors a, b can't close
+        a joins q (a:7:2) to p (a:4:4)
+        b joins p (a:5:4) to q (a:10:2)
+        With the others lined up, b in q is 2 squares too far south.
+      """
 }
 
 test "of two broken loops, the shorter is named" {
   pair = "room t\ndoor X x\ndoor Y y\n|E#\n|.X\n|.Y\nroom u\ndoor X x\ndoor Y y\n|X.\n|#.\n|Y."
-  expect refusal_of(ring("|D##\n|..C\n|E##") + pair).contains("the loop through doors x, y can't")
+  expect refusal_of(with_legend(ring("|D##\n|..C\n|E##") + pair))
+    .contains("the loop through doors x, y can't")
 }
 
 test "a room that no door leads to is refused" {
-  expect refusal_of("room p\n|.\nroom q\n|.A\nroom r\n|A.")
+  expect refusal_of(with_legend("room p\n|.\nroom q\n|.A\nroom r\n|A."))
     == "a:3:1: no doors lead from room p to room q"
 }

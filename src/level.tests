@@ -1,9 +1,4 @@
-fn level_of(text: Str) -> Level { read_level([File { name: "a", text }]) }
-
-fn refusal_of(text: Str) -> Text {
-  _ = level_of(text) catch refusal { return refusal.text() }
-  "accepted"
-}
+import ./helpers { level_of, refusal_of }
 
 test "a legend is shared by the rooms of every file, but a room's own entries aren't" {
   first = File { name: "a", text: "room one\nfloor ,\n|#," }
@@ -68,10 +63,7 @@ test "a level needs rooms, each with its own name" {
 }
 
 test "a pin at the top of a file doesn't go to the last room of the file before" {
-  expect read_level([
-    File { name: "a", text: "room r\nwall #\n|#" },
-    File { name: "b", text: "at 3 2" },
-  ]) fails Refusal { message: "a pin belongs under `room NAME`", .. }
+  expect refusal_of("room r\nwall #\n|#", "at 3 2") == "b:1:1: a pin belongs under `room NAME`"
 }
 
 // The materials of each room's squares, with a dash for none.
@@ -96,8 +88,6 @@ test "a room or the shared legend has one ground, which it may repeat" {
     == ["b"]
   expect refusal_of("room r\nground moss\nground sand")
     == "a:3:1: the ground can't be sand, since it's moss at a:2:1"
-  expect read_level([
-    File { name: "a", text: "legend\nground moss" },
-    File { name: "b", text: "legend\nground sand" },
-  ]) fails Refusal { message: "the ground can't be sand, since it's moss at a:2:1", .. }
+  expect refusal_of("legend\nground moss", "legend\nground sand")
+    == "b:2:1: the ground can't be sand, since it's moss at a:2:1"
 }

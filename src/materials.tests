@@ -1,20 +1,6 @@
 // The cases that came with the request for materials, from a level's text to what's written.
-import ./helpers { written }
-import ./level { File }
+import ./helpers { preview_of, refusal_of, tile, world_of, written }
 import ./output
-import ./world { World }
-
-fn world_of(text: Str) -> World { world.compile(level.read_level([File { name: "a", text }])) }
-
-fn preview_of(text: Str) -> Text { written(world_of(text), output.write_preview) }
-
-fn refusal_of(text: Str) -> Text {
-  _ = world_of(text) catch refusal { return refusal.text() }
-  "accepted"
-}
-
-// A tile section, whose pattern's three rows are separated by spaces.
-fn tile(heading: Str, rows: Str) -> Text { "tile {heading}\n|{rows.replace(" ", "\n|")}\n" }
 
 test "a pool has a shore, and brick has its own tile" {
   text = "legend\nwall #\nwall % brick\nfloor .\nfloor ~ water\ncreature e eel water\n"

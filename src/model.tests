@@ -561,7 +561,8 @@ fn compiled(files: [level.File]) -> Picture {
   }
 }
 
-fn refusal_of(files: [level.File]) -> Text {
+// Why the level is refused, without saying where.
+fn reason_to_refuse(files: [level.File]) -> Text {
   _ = compiled(files) catch syntax.Refusal(refusal) { return refusal.message }
   "accepted"
 }
@@ -603,45 +604,45 @@ test "the compiler agrees with the model" {
     files = plan.files(u64(seed))
     match modeled(plan) {
       :two_characters(tile, later, earlier) => {
-        expect refusal_of(files)
+        expect reason_to_refuse(files)
           .starts_with("tile {tile} is shown as `{later}` here, but as `{earlier}` at ")
         seen.increment("two characters")
       }
       :unpaired(letter) => {
-        message = refusal_of(files)
+        message = reason_to_refuse(files)
         expect message.starts_with("door {letter} ")
         seen.increment(
           door_faults.first_where(fault => message.contains(fault)) else panic("{message}")
         )
       }
       :apart(room) => {
-        expect refusal_of(files) == "no doors lead from room r0 to room r{room}"
+        expect reason_to_refuse(files) == "no doors lead from room r0 to room r{room}"
         seen.increment("apart")
       }
       :open_loop => {
-        expect_an_open_loop(plan, refusal_of(files))
+        expect_an_open_loop(plan, reason_to_refuse(files))
         seen.increment("open loop")
       }
       :collision => {
-        expect refusal_of(files).contains("lands on")
+        expect reason_to_refuse(files).contains("lands on")
         seen.increment("collision")
       }
       :walls_differ => {
-        message = refusal_of(files)
+        message = reason_to_refuse(files)
         expect message.contains("wall of brick in room")
           and message.contains("wall with no material in room")
         seen.increment("walls differ")
       }
       :no_pattern => {
-        expect refusal_of(files).starts_with("no pattern matches")
+        expect reason_to_refuse(files).starts_with("no pattern matches")
         seen.increment("no pattern")
       }
       :pins_disagree(room) => {
-        expect refusal_of(files).starts_with("room r{room} can't be pinned at")
+        expect reason_to_refuse(files).starts_with("room r{room} can't be pinned at")
         seen.increment("pins disagree")
       }
       :off_the_map => {
-        expect refusal_of(files).contains("over the map's")
+        expect reason_to_refuse(files).contains("over the map's")
         seen.increment("off the map")
       }
       :built(picture, shares_a_wall) => {
@@ -673,5 +674,5 @@ test "a damaged level is compiled or refused, and never panics" (
     .char_list()
   index = chars.size - 1 - Int(position) % chars.size
   if new is some(c) { chars[index] = c } else { chars.truncate(index) }
-  _ = refusal_of([level.File { name: "a", text: chars.map(c => "{c}").join("") }])
+  _ = reason_to_refuse([level.File { name: "a", text: chars.map(c => "{c}").join("") }])
 }

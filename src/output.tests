@@ -1,4 +1,4 @@
-import ./helpers { level_of, written }
+import ./helpers { with_legend, world_of, written }
 
 const two_rooms = """
   tile any ▒
@@ -25,14 +25,12 @@ const two_rooms = """
     |#
   """
 
-fn world_of(text: Str) -> World { world.compile(level_of(text)) }
-
 test "the preview shows walls by their patterns, and the rest as it was drawn" {
-  expect written(world_of(two_rooms), write_preview) == "  ▄▒▒\ngAA.g\n▒\n"
+  expect written(world_of(with_legend(two_rooms)), write_preview) == "  ▄▒▒\ngAA.g\n▒\n"
 }
 
 test "the map numbers each tile once, in the order they're written" {
-  expect written(world_of(two_rooms), write_map) == """
+  expect written(world_of(with_legend(two_rooms)), write_map) == """
     \{
       "width": 5,
       "height": 3,
@@ -58,20 +56,23 @@ test "the map numbers each tile once, in the order they're written" {
 }
 
 test "a room's place and size leave out the empty rows and columns around its drawing" {
-  map = written(world_of("room p\n|\n|\n|  .A\n|\nroom q\n|\n|  g\n| A.\n|  .\n|"), write_map)
+  map = written(
+    world_of(with_legend("room p\n|\n|\n|  .A\n|\nroom q\n|\n|  g\n| A.\n|  .\n|")),
+    write_map,
+  )
   expect map.contains(`{"name":"p","x":0,"y":1,"width":2,"height":1}`)
   expect map.contains(`{"name":"q","x":2,"y":0,"width":2,"height":3}`)
 }
 
 test "creatures are listed by room, with their places on the map" {
-  expect written(world_of(two_rooms), write_creatures) == """
+  expect written(world_of(with_legend(two_rooms)), write_creatures) == """
     [
       \{"name":"goblin","room":"\\"hall\\"","x":4,"y":1},
       \{"name":"goblin","room":"cell","x":0,"y":1}
     ]
 
     """
-  expect written(world_of("room r\n|."), write_creatures) == "[]\n"
+  expect written(world_of(with_legend("room r\n|.")), write_creatures) == "[]\n"
 }
 
 const floors_and_doors = """
@@ -103,11 +104,12 @@ const floors_and_doors = """
   """
 
 test "a floor or a door shows its pattern's character or else its own, and a creature itself" {
-  expect written(world_of(floors_and_doors), write_preview) == "#.m>A.\n#g.##.\n#.g>B.\n"
+  expect written(world_of(with_legend(floors_and_doors)), write_preview)
+    == "#.m>A.\n#g.##.\n#.g>B.\n"
 }
 
 test "floors and doors are numbered among the walls, and a creature has its floor's tile" {
-  map = written(world_of(floors_and_doors), write_map)
+  map = written(world_of(with_legend(floors_and_doors)), write_map)
   expect map.contains(`"tiles": ["empty","floor","door","slab","rock","mat","east"]`)
   expect map.contains(`"kinds": ["empty","floor","door","floor","wall","floor","door"]`)
   expect map.contains("[4,3,5,6,2,1],\n    [4,3,1,4,4,3],\n    [4,3,5,6,2,1]\n")

@@ -1,34 +1,33 @@
-import ./helpers { level_of }
+import ./helpers { caught_refusal, level_of, with_legend }
 
 // Lays room q over room p, with its origin at (x, y).
 fn cells_of(p: Str, q: Str, x: Int, y: Int) -> Cells {
-  overlay(level_of("room p\n{p}\nroom q\n{q}").rooms, [Point { x: 0, y: 0 }, Point { x, y }])
-}
-
-fn refusal_of(p: Str, q: Str, x: Int, y: Int) -> Text {
-  _ = cells_of(p, q, x, y) catch refusal { return refusal.text() }
-  "accepted"
+  overlay(level_of(with_legend("room p\n{p}\nroom q\n{q}")).rooms, [
+    Point { x: 0, y: 0 },
+    Point { x, y },
+  ])
 }
 
 test "only walls may overlap" {
-  expect refusal_of("|#.", "|.#", 1, 0)
+  expect caught_refusal(() => cells_of("|#.", "|.#", 1, 0))
     == "a:4:2: this floor of room q lands on a floor of room p, at a:2:3"
-  expect refusal_of("|#g", "|#", 1, 0)
+  expect caught_refusal(() => cells_of("|#g", "|#", 1, 0))
     == "a:4:2: this wall of room q lands on a floor of room p, at a:2:3"
-  expect refusal_of("|#", "|.A", -1, 0)
+  expect caught_refusal(() => cells_of("|#", "|.A", -1, 0))
     == "a:4:3: this door of room q lands on a wall of room p, at a:2:2"
-  expect refusal_of("|.A", "|A.", 1, 0)
+  expect caught_refusal(() => cells_of("|.A", "|A.", 1, 0))
     == "a:4:2: this door of room q lands on a door of room p, at a:2:3"
-  expect refusal_of("|.#", "|#.", 1, 0) == "accepted"
+  expect caught_refusal(() => cells_of("|.#", "|#.", 1, 0)) == "accepted"
 }
 
 test "a shared wall has one material, or none" {
-  expect refusal_of("wall # brick\n|.#", "wall % brick\n|%.", 1, 0) == "accepted"
-  expect refusal_of("wall # brick\n|.#", "wall # stone\n|#.", 1, 0)
+  expect caught_refusal(() => cells_of("wall # brick\n|.#", "wall % brick\n|%.", 1, 0))
+    == "accepted"
+  expect caught_refusal(() => cells_of("wall # brick\n|.#", "wall # stone\n|#.", 1, 0))
     == "a:6:2: this wall of stone in room q lands on a wall of brick in room p, at a:3:3"
-  expect refusal_of("|.#", "wall # stone\n|#.", 1, 0)
+  expect caught_refusal(() => cells_of("|.#", "wall # stone\n|#.", 1, 0))
     == "a:5:2: this wall of stone in room q lands on a wall with no material in room p, at a:2:3"
-  expect refusal_of("wall # brick\n|.#", "|#.", 1, 0)
+  expect caught_refusal(() => cells_of("wall # brick\n|.#", "|#.", 1, 0))
     == "a:5:2: this wall with no material in room q lands on a wall of brick in room p, at a:3:3"
 }
 

@@ -1,32 +1,11 @@
 // Pins, from a level's text to what's written. It begins with the cases that came with the request.
-import ./helpers { written }
-import ./level { File }
+import ./helpers { any_wall, preview_of, refusal_of, with_legend, world_of, written }
 import ./output
-import ./world { World }
-
-// This has 10 lines.
-const common = "legend\nwall #\nfloor .\ndoor A one\ndoor B two\ncreature g goblin\n"
-  + "tile wall\n|???\n|?#?\n|???\n"
-
-// Compiles `text` as the rest of the file "a", and `second` as the file "b".
-fn world_of(text: Str, second: Str = "") -> World {
-  files = [File { name: "a", text: common + text }, File { name: "b", text: second }]
-  world.compile(level.read_level(files))
-}
-
-fn preview_of(text: Str, second: Str = "") -> Text {
-  written(world_of(text, second), output.write_preview)
-}
-
-fn refusal_of(text: Str, second: Str = "") -> Text {
-  _ = world_of(text, second) catch refusal { return refusal.text() }
-  "accepted"
-}
 
 const cell = "|###\n|#g#\n|###\n"
 
 test "a pin leaves empty space to the west and the north, in all three files" {
-  text = "room cell\nat 3 2\n{cell}"
+  text = with_legend("room cell\nat 3 2\n{cell}{any_wall}")
   expect preview_of(text) == "\n\n   ###\n   #g#\n   ###\n"
   map = written(world_of(text), output.write_map)
   expect map.contains("\"width\": 6,\n  \"height\": 5,")
@@ -39,60 +18,64 @@ test "a pin leaves empty space to the west and the north, in all three files" {
 
 test "the other rooms follow a pinned room in a later file" {
   expect preview_of(
-    "room bridge\n|####\n|#..A\n|####\nroom attic\n|###\n|#.#\n|#B#\n",
+    with_legend("room bridge\n|####\n|#..A\n|####\nroom attic\n|###\n|#.#\n|#B#\n{any_wall}"),
     "room hall\nat 6 4\n|##B##\n|A.g.#\n|#####\n",
   ) == "\n       ###\n       #.#\n       #B#\n  ######B##\n  #..AA.g.#\n  #########\n"
 }
 
 test "a drawing's blank margins don't count" {
-  expect preview_of("room cave\nat 1 1\n|\n|\n|     ##\n|   ###g#\n|   #####\n")
-    == "\n   ##\n ###g#\n #####\n"
+  expect preview_of(
+    with_legend("room cave\nat 1 1\n|\n|\n|     ##\n|   ###g#\n|   #####\n{any_wall}")
+  ) == "\n   ##\n ###g#\n #####\n"
 }
 
 test "several rooms may be pinned, above or below their drawings" {
   expect preview_of(
-    "room west\nat 2 0\n|###\n|#.A\n|###\nat 2 0\nroom east\n|####\n|A.g#\n|####\nat 5 0\n"
+    with_legend(
+      "room west\nat 2 0\n|###\n|#.A\n|###\nat 2 0\nroom east\n|####\n|A.g#\n|####\nat 5 0\n{any_wall}"
+    )
   ) == "  #######\n  #.AA.g#\n  #######\n"
 }
 
 test "a wrong pin is refused at its line" {
-  expect refusal_of("room cell\nat 10000 2\n{cell}").starts_with("a:12:")
-  expect refusal_of("room cell\nat +3 2\n{cell}").starts_with("a:12:")
-  expect refusal_of("room cell\n{cell}legend\nat 3 2\n").starts_with("a:16:")
-  expect refusal_of("room cell\nat 3 2\nat 3 1\n{cell}").starts_with("a:13:")
+  expect refusal_of(with_legend("room cell\nat 10000 2\n{cell}")).starts_with("a:2:")
+  expect refusal_of(with_legend("room cell\nat +3 2\n{cell}")).starts_with("a:2:")
+  expect refusal_of(with_legend("room cell\n{cell}legend\nat 3 2\n")).starts_with("a:6:")
+  expect refusal_of(with_legend("room cell\nat 3 2\nat 3 1\n{cell}")).starts_with("a:3:")
 }
 
 test "a pinned room, its doors and its creatures stay put when a room is added to the west" {
   (bridge, gate) = each(("", "#"), ("room bridge\n|.....A\n", "A"))
-  built = world_of("{bridge}room hall\nat 40 30\n|{gate}g.B\nroom store\n|B.\n")
+  built =
+    world_of(with_legend("{bridge}room hall\nat 40 30\n|{gate}g.B\nroom store\n|B.\n{any_wall}"))
   map = written(built, output.write_map)
   expect map.contains(`{"name":"hall","x":40,"y":30,`)
-  expect map.contains(`{"name":"two","room":"store","x":44,"y":30,`)
+  expect map.contains(`{"name":"b","room":"store","x":44,"y":30,`)
   expect written(built, output.write_creatures).contains(`"x":41,"y":30}`)
 }
 
 test "pins that disagree with the doors are refused" {
   (x, y) = each((4, 1), (6, 1), (5, 0), (5, 2), (3, 1))
-  expect refusal_of("room west\nat 3 1\n|.A\n", "room east\nat {x} {y}\n|A.\n")
-    == "b:2:1: room east can't be pinned at ({x}, {y}), since the doors put it at (5, 1) when room west is pinned at (3, 1) by a:12:1"
+  expect refusal_of(with_legend("room west\nat 3 1\n|.A\n"), "room east\nat {x} {y}\n|A.\n")
+    == "b:2:1: room east can't be pinned at ({x}, {y}), since the doors put it at (5, 1) when room west is pinned at (3, 1) by a:2:1"
 }
 
 test "a room may touch the map's edges, but the one that's farthest over them is refused" {
-  others = "room porch\n|B.A\nroom tower\n|#\n|#\n|.B\n"
-  expect preview_of("room hall\nat 5 2\n|A.\n", others) == "#\n#\n.BB.AA.\n"
-  expect refusal_of("room hall\nat 4 2\n|A.\n", others)
-    == "a:12:1: with this pin, room tower would reach 1 square over the map's west edge"
-  expect refusal_of("room hall\nat 0 2\n|A.\n", others)
-    == "a:12:1: with this pin, room tower would reach 5 squares over the map's west edge"
-  expect refusal_of("room hall\nat 5 1\n|A.\n", others)
-    == "a:12:1: with this pin, room tower would reach 1 square over the map's north edge"
+  others = "room porch\n|B.A\nroom tower\n|#\n|#\n|.B\n{any_wall}"
+  expect preview_of(with_legend("room hall\nat 5 2\n|A.\n"), others) == "#\n#\n.BB.AA.\n"
+  expect refusal_of(with_legend("room hall\nat 4 2\n|A.\n"), others)
+    == "a:2:1: with this pin, room tower would reach 1 square over the map's west edge"
+  expect refusal_of(with_legend("room hall\nat 0 2\n|A.\n"), others)
+    == "a:2:1: with this pin, room tower would reach 5 squares over the map's west edge"
+  expect refusal_of(with_legend("room hall\nat 5 1\n|A.\n"), others)
+    == "a:2:1: with this pin, room tower would reach 1 square over the map's north edge"
 }
 
 test "a blank margin may hang over the map's edges" {
-  expect preview_of("room hall\nat 2 0\n|A.\nroom porch\n|\n|   .A\n") == ".AA.\n"
+  expect preview_of(with_legend("room hall\nat 2 0\n|A.\nroom porch\n|\n|   .A\n")) == ".AA.\n"
 }
 
 test "a room that stands apart is refused, even if it's pinned" {
-  expect refusal_of("room p\nat 0 0\n|.\nroom q\nat 5 5\n|.\n")
-    == "a:14:1: no doors lead from room p to room q"
+  expect refusal_of(with_legend("room p\nat 0 0\n|.\nroom q\nat 5 5\n|.\n"))
+    == "a:4:1: no doors lead from room p to room q"
 }

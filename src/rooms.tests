@@ -1,16 +1,7 @@
-// Reads a room whose heading is on line 1 of the file "a".
-fn room_of(body: Str) -> Room {
-  var shared = Legend.new()
-  shared.add_section(
-    syntax.parse("shared", "legend\nwall #\nfloor .\ndoor A a\ncreature g goblin")[0]
-  )
-  read_room("r", syntax.parse("a", "room r\n{body}")[0], shared)
-}
+import ./helpers { caught_refusal, level_of, with_legend }
 
-fn refusal_of(body: Str) -> Text {
-  _ = room_of(body) catch refusal { return refusal.text() }
-  "accepted"
-}
+// Reads a room whose heading is on line 1 of the file "a".
+fn room_of(body: Str) -> Room { level_of(with_legend("room r\n{body}")).rooms[0] }
 
 fn neighbors_of(body: Str, x: Int, y: Int) -> Neighbors {
   room = room_of(body)
@@ -69,10 +60,11 @@ test "a room's own entry covers every use of its character" {
 }
 
 test "a character has one meaning in a legend" {
-  expect refusal_of("wall x\nwall x\n|x") == "accepted"
-  expect refusal_of("wall x\nfloor x\n|x") == "a:3:1: `x` has another meaning at a:2:1"
-  expect refusal_of("wall x brick\nwall x brick\n|x") == "accepted"
-  expect refusal_of("wall x brick\nwall x {each("", "stone", "Brick")}\n|x")
+  expect caught_refusal(() => room_of("wall x\nwall x\n|x")) == "accepted"
+  expect caught_refusal(() => room_of("wall x\nfloor x\n|x"))
+    == "a:3:1: `x` has another meaning at a:2:1"
+  expect caught_refusal(() => room_of("wall x brick\nwall x brick\n|x")) == "accepted"
+  expect caught_refusal(() => room_of("wall x brick\nwall x {each("", "stone", "Brick")}\n|x"))
     == "a:3:1: `x` has another meaning at a:2:1"
 }
 
@@ -80,7 +72,7 @@ test "a room has one pin, which it may repeat" {
   expect room_of("|#").pin is none
   expect room_of("at 3 2\n|#\nat 03 2").pin?.at == Point { x: 3, y: 2 }
   (x, y) = each((3, 1), (4, 2), (2, 3))
-  expect refusal_of("at 3 2\nat 3 2\n|#\nat {x} {y}")
+  expect caught_refusal(() => room_of("at 3 2\nat 3 2\n|#\nat {x} {y}"))
     == "a:5:1: the room can't be pinned at ({x}, {y}), since it's pinned at (3, 2) by a:2:1"
 }
 
@@ -96,14 +88,15 @@ test "a door can open into a notch in its own room" {
 
 test "a door has to face exactly one way" {
   drawing = each("|.A.", "|#A", "|.A#", "| A")
-  expect refusal_of(drawing)
+  expect caught_refusal(() => room_of(drawing))
     == "a:2:3: door a needs floor on one side and nothing on the opposite side"
-  expect refusal_of("|.A\n|..") == "a:2:3: door a could face north or east. Put a wall beside it"
+  expect caught_refusal(() => room_of("|.A\n|.."))
+    == "a:2:3: door a could face north or east. Put a wall beside it"
 }
 
 test "a drawing has to have something in it, and only what the legend lists" {
-  expect refusal_of("|\n|  ") == "a:1:1: room r has no drawing"
-  expect refusal_of("|##\n  |#é") == "a:3:5: `é` isn't in the legend"
-  expect refusal_of("|\t#") == "a:2:2: U+0009 isn't in the legend"
-  expect refusal_of("|\u{2800}#") == "a:2:2: U+2800 isn't in the legend"
+  expect caught_refusal(() => room_of("|\n|  ")) == "a:1:1: room r has no drawing"
+  expect caught_refusal(() => room_of("|##\n  |#é")) == "a:3:5: `é` isn't in the legend"
+  expect caught_refusal(() => room_of("|\t#")) == "a:2:2: U+0009 isn't in the legend"
+  expect caught_refusal(() => room_of("|\u{2800}#")) == "a:2:2: U+2800 isn't in the legend"
 }

@@ -1,9 +1,6 @@
-fn at(line: Int, column: Int) -> Source { Source { file: "a", line, column } }
+import ./helpers { refusal_of }
 
-fn refusal_of(text: Str) -> Text {
-  _ = parse("a", text) catch refusal { return refusal.text() }
-  "accepted"
-}
+fn at(line: Int, column: Int) -> Source { Source { file: "a", line, column } }
 
 test "sections hold their entries and rows" {
   text = """
@@ -159,7 +156,7 @@ test "no invisible character is accepted where a line needs a character" {
 
 fn expect_refused_or_read_as(text: Str, how_it_looks: Str) {
   sections = parse("a", text) catch _ { return }
-  expect refusal_of(how_it_looks) == "accepted"
+  expect parse("a", how_it_looks) succeeds
   expect sections == parse("a", how_it_looks)
 }
 

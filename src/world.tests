@@ -1,19 +1,13 @@
-import ./helpers { level_of }
-
-const any_wall = "tile any\n|???\n|?#?\n|???\n"
+import ./helpers { any_wall, refusal_of, with_legend, world_of }
 
 fn tile_at(world: World, x: Int, y: Int) -> Text? {
   world.patterns[try world.winners[try world.cells.position(Point { x, y })]].tile
 }
 
-fn refusal_of(text: Str) -> Text {
-  _ = compile(level_of(text)) catch refusal { return refusal.text() }
-  "accepted"
-}
-
 test "each wall gets a tile, and the area fits around the rooms" {
-  world =
-    compile(level_of("{any_wall}tile lintel\n|???\n|?#?\n|?+?\nroom p\n|\n| ##\n| A.\nroom q\n|.A"))
+  world = world_of(
+    with_legend("{any_wall}tile lintel\n|???\n|?#?\n|?+?\nroom p\n|\n| ##\n| A.\nroom q\n|.A")
+  )
   expect tile_at(world, 1, 1) == "lintel"
   expect tile_at(world, 2, 1) == "any"
   expect tile_at(world, 2, 2) is none
@@ -22,30 +16,32 @@ test "each wall gets a tile, and the area fits around the rooms" {
 
 test "a wall that no pattern matches is refused, with a pattern that would do" {
   room = "room p\n| #\n|.A\nroom q\n|A.\n"
-  expect refusal_of(room)
+  expect refusal_of(with_legend(room))
     == "a:2:3: no pattern matches this wall. One that would is:\n  |___\n  |_#_\n  |.+_"
-  expect refusal_of("{room}tile t\n  |___\n  |_#_\n  |.+_") == "accepted"
+  expect refusal_of(with_legend("{room}tile t\n  |___\n  |_#_\n  |.+_")) == "accepted"
 }
 
 test "rooms whose doors line up are still refused if they collide" {
-  expect refusal_of("room p\n|.A\n|.#..\nroom q\n|A.\n|#.")
+  expect refusal_of(with_legend("room p\n|.A\n|.#..\nroom q\n|A.\n|#."))
     == "a:6:2: this wall of room q lands on a floor of room p, at a:3:4"
 }
 
 test "an open loop is named, and not the collision that it causes" {
-  expect refusal_of("room p\n|.A\n|.#.B\nroom q\n|A.\n|B.").contains("the loop through doors a, b")
+  expect refusal_of(with_legend("room p\n|.A\n|.#.B\nroom q\n|A.\n|B."))
+    .contains("the loop through doors a, b")
 }
 
 test "a pattern is only for squares of its middle's kind" {
   tiles = "tile gate\n|???\n|?+?\n|???\n{any_wall}tile slab\n|???\n|?.?\n|???\n"
-  world = compile(level_of("{tiles}room p\n|#g.A\nroom q\n|A."))
+  world = world_of(with_legend("{tiles}room p\n|#g.A\nroom q\n|A."))
   expect [0, 1, 2, 3].map(x => tile_at(world, x, 0) else "") == ["any", "slab", "slab", "gate"]
-  expect refusal_of("tile slab\n|???\n|?.?\n|???\nroom p\n|#").contains("no pattern matches")
+  expect refusal_of(with_legend("tile slab\n|???\n|?.?\n|???\nroom p\n|#"))
+    .contains("no pattern matches")
 }
 
 test "a floor or a door doesn't see the room next door" {
   tiles = "{any_wall}tile east\n|???\n|.+_\n|???\ntile edge\n|???\n|?._\n|???\n"
-  world = compile(level_of("{tiles}room p\n|.A\n|.#\n|..\nroom q\n|A.\n|#.\n|.."))
+  world = world_of(with_legend("{tiles}room p\n|.A\n|.#\n|..\nroom q\n|A.\n|#.\n|.."))
   expect tile_at(world, 1, 0) == "east"
   expect tile_at(world, 1, 2) == "edge"
 }
@@ -56,14 +52,14 @@ test "a square with a material needs a pattern for just that material, and is to
   others = "tile t\n|???\n|?{middle}?\n|???\ntile u for water\n|???\n|?{middle}?\n|???\n"
   text = "room p\n{entry} watr\n|.X\n{others}"
   drawn = "  |___\n  |.{middle}_\n  |___"
-  expect refusal_of(text)
+  expect refusal_of(with_legend(text))
     == "a:3:3: no pattern matches this {kind} of watr. One that would, under `tile NAME for watr`, is:\n{drawn}"
-  expect refusal_of("{text}tile v for watr\n{drawn}") == "accepted"
+  expect refusal_of(with_legend("{text}tile v for watr\n{drawn}")) == "accepted"
 }
 
 test "paired doors may differ in material" {
   text = "room p\n|.A\nroom q\ndoor A a iron\n|A.\n"
-  expect refusal_of(text).starts_with("a:5:2: no pattern matches this door of iron.")
-  world = compile(level_of("{text}tile bars for iron\n|???\n|?+?\n|???"))
+  expect refusal_of(with_legend(text)).starts_with("a:5:2: no pattern matches this door of iron.")
+  world = world_of(with_legend("{text}tile bars for iron\n|???\n|?+?\n|???"))
   expect tile_at(world, 1, 0) is none and tile_at(world, 2, 0) == "bars"
 }
