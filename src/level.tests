@@ -1,4 +1,6 @@
-import ./helpers { level_of, refusal_of }
+import server/scenarios { CommandResult, run_command, write_file }
+import ./helpers { level_of, preview_of, refusal_of, tile }
+import ./main { example_keep, example_tiles, with_tool }
 
 test "a legend is shared by the rooms of every file, but a room's own entries aren't" {
   first = File { name: "a", text: "room one\nfloor ,\n|#," }
@@ -56,6 +58,53 @@ test "all of a tile's patterns are for one kind and material" {
     == "a:5:1: tile t is for a floor with no material here, but for a floor of water at a:1:1"
 }
 
+test "a tile can't be for two materials" {
+  text = "legend\nwall #\nfloor .\n"
+    + tile("wall", "??? ?#? ???")
+    + tile("ripple for water", "??? ?.? ???")
+    + tile("ripple for lava", "?x? ?.? ???")
+    + "room cell\n|###\n|#.#\n|###\n"
+  expect refusal_of(text)
+    == "a:12:1: tile ripple is for a floor of lava here, but for a floor of water at a:8:1"
+}
+
+test "a tile's characters have to agree across files, even if no square uses it" with scenarios {
+  with_tool(() => {
+    floor = "for water\n|???\n|?.?\n|???\n"
+    write_file("a", "tile pool {floor}")
+    write_file("b", "tile pool ~ {floor}tile pool ≈ {floor}")
+    expect run_command("common small a b") == CommandResult {
+      exit_code: 1,
+      stderr: "levelmap: b:5:1: tile pool is shown as `≈` here, but as `~` at b:1:1\n",
+    }
+  })
+}
+
+test "a tile may repeat its character, leave it out, or share it with another" with scenarios {
+  with_tool(() => {
+    write_file(
+      "t",
+      "legend\nwall #\nfloor .\n"
+        + "tile rock X\n|???\n|?#?\n|???\ntile rock\n|???\n|?#.\n|???\n"
+        + "tile rock X\n|???\n|.#?\n|???\ntile post X\n|???\n|.#.\n|???\n",
+    )
+
+    write_file("a", "room yard\n|##.#.##\n")
+    expect run_command("t a t") == CommandResult { stdout: "X#.X.XX\n" }
+  })
+}
+
+test "a copied pattern that keeps its tile's name is refused" with scenarios {
+  with_tool(() => {
+    write_file("tiles", example_tiles.replace("tile top_right ┐", "tile top_left ┐"))
+    write_file("keep", example_keep)
+    expect run_command("tiles keep") == CommandResult {
+      exit_code: 1,
+      stderr: "levelmap: tiles:43:1: tile top_left is shown as `┐` here, but as `┌` at tiles:38:1\n",
+    }
+  })
+}
+
 test "a level needs rooms, each with its own name" {
   expect refusal_of("") == "the level has no rooms"
   expect refusal_of("legend\nwall #\nroom r\n|#\nroom r\n|#")
@@ -81,6 +130,18 @@ test "a ground covers the floors and creatures that name no material, wherever t
     ("- - water - water - -", "- sand water sand water sand -", "- moss water moss water moss -")
   expect materials_of("{shared}{rooms}") == [bare, moss, bare]
   expect materials_of("{shared}{rooms}legend\nground sand") == [sand, moss, sand]
+}
+
+test "a room's ground overrides the shared one" {
+  text = "legend\nwall #\nfloor .\nfloor ~ water\ncreature g goblin\ndoor A d\nground sand\n"
+    + tile("wall", "??? ?#? ???")
+    + tile("sand : for sand", "??? ?.? ???")
+    + tile("moss m for moss", "??? ?.? ???")
+    + tile("moss_run M for moss", "??? s.? ???")
+    + tile("pool for water", "??? ?.? ???")
+    + "room beach\n|#####\n|#.g.A\n|#####\n"
+    + "room grove\nground moss\n|#######\n|Ag.~..#\n|#######\n"
+  expect preview_of(text) == "############\n#:g:AAgM~mM#\n############\n"
 }
 
 test "a room or the shared legend has one ground, which it may repeat" {

@@ -10,7 +10,8 @@ const small = "room p\n|#.A\nroom q\n|Ag#\n"
 const large = "room p\n|#gg.A\nroom q\n|A...#\n"
 const open_loop = "room p\ndoor B b\n|.A\n|.B\nroom q\ndoor B b\n|A.\n|#.\n|B.\n"
 
-fn with_tool(scene: fn()) {
+// The machine begins with the files "common", "small", "large" and "open".
+pub fn with_tool(scene: fn()) {
   scenarios.run(
     main,
     autostart: false,
@@ -41,32 +42,6 @@ test "a tie goes to the pattern in the file that's named first" with scenarios {
     write_file("moss", "tile moss %\n|???\n|?#?\n|???\n")
     expect run_command("common moss small") == CommandResult { stdout: "▒.AAg▒\n" }
     expect run_command("small moss common") == CommandResult { stdout: "%.AAg%\n" }
-  })
-}
-
-test "a tile's characters have to agree across files, even if no square uses it" with scenarios {
-  with_tool(() => {
-    floor = "for water\n|???\n|?.?\n|???\n"
-    write_file("a", "tile pool {floor}")
-    write_file("b", "tile pool ~ {floor}tile pool ≈ {floor}")
-    expect run_command("common small a b") == CommandResult {
-      exit_code: 1,
-      stderr: "levelmap: b:5:1: tile pool is shown as `≈` here, but as `~` at b:1:1\n",
-    }
-  })
-}
-
-test "a tile may repeat its character, leave it out, or share it with another" with scenarios {
-  with_tool(() => {
-    write_file(
-      "t",
-      "legend\nwall #\nfloor .\n"
-        + "tile rock X\n|???\n|?#?\n|???\ntile rock\n|???\n|?#.\n|???\n"
-        + "tile rock X\n|???\n|.#?\n|???\ntile post X\n|???\n|.#.\n|???\n",
-    )
-
-    write_file("a", "room yard\n|##.#.##\n")
-    expect run_command("t a t") == CommandResult { stdout: "X#.X.XX\n" }
   })
 }
 
@@ -238,8 +213,8 @@ test "two runs at once leave the files of just one" with scenarios {
   with_tool(() => check_concurrent("common small -o out", "common large -o out"))
 }
 
-const example_tiles: [u8] = embed "../examples/tiles.level"
-const example_keep: [u8] = embed "../examples/keep.level"
+pub const example_tiles: [u8] = embed "../examples/tiles.level"
+pub const example_keep: [u8] = embed "../examples/keep.level"
 const example_preview: [u8] = embed "../examples/keep.preview"
 
 test "the example compiles to its preview" with scenarios {
@@ -247,17 +222,6 @@ test "the example compiles to its preview" with scenarios {
     write_file("tiles", example_tiles)
     write_file("keep", example_keep)
     expect run_command("tiles keep") == CommandResult { stdout: example_preview.utf8_lossy() }
-  })
-}
-
-test "a copied pattern that keeps its tile's name is refused" with scenarios {
-  with_tool(() => {
-    write_file("tiles", example_tiles.replace("tile top_right ┐", "tile top_left ┐"))
-    write_file("keep", example_keep)
-    expect run_command("tiles keep") == CommandResult {
-      exit_code: 1,
-      stderr: "levelmap: tiles:43:1: tile top_left is shown as `┐` here, but as `┌` at tiles:38:1\n",
-    }
   })
 }
 

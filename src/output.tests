@@ -1,4 +1,4 @@
-import ./helpers { with_legend, world_of, written }
+import ./helpers { preview_of, tile, with_legend, world_of, written }
 
 const two_rooms = """
   tile any ▒
@@ -113,4 +113,18 @@ test "floors and doors are numbered among the walls, and a creature has its floo
   expect map.contains(`"tiles": ["empty","floor","door","slab","rock","mat","east"]`)
   expect map.contains(`"kinds": ["empty","floor","door","floor","wall","floor","door"]`)
   expect map.contains("[4,3,5,6,2,1],\n    [4,3,1,4,4,3],\n    [4,3,5,6,2,1]\n")
+}
+
+test "a pool has a shore, and brick has its own tile" {
+  text = "legend\nwall #\nwall % brick\nfloor .\nfloor ~ water\ncreature e eel water\n"
+    + tile("wall", "??? ?#? ???")
+    + tile("brick B for brick", "??? ?#? ???")
+    + tile("pool for water", "??? ?.? ???")
+    + tile("shore ^ for water", "?x? ?.? ???")
+    + "room bath\n|###%%%\n|#....%\n|#.~~~%\n|#.~e~%\n|#.~~.%\n|######\n"
+  expect preview_of(text) == "###BBB\n#....B\n#.^^^B\n#.~e~B\n#.~~.B\n######\n"
+  map = written(world_of(text), write_map)
+  expect map.contains(`"kinds": ["empty","floor","door","wall","wall","floor","floor"]`)
+  expect map.contains(`"materials": [null,null,null,null,"brick","water","water"]`)
+  expect map.contains("[3,1,5,5,5,4]")
 }

@@ -1,4 +1,4 @@
-import ./helpers { caught_refusal, level_of, with_legend }
+import ./helpers { caught_refusal, level_of, preview_of, refusal_of, tile, with_legend }
 
 // Lays room q over room p, with its origin at (x, y).
 fn cells_of(p: Str, q: Str, x: Int, y: Int) -> Cells {
@@ -31,6 +31,17 @@ test "a shared wall has one material, or none" {
     == "a:5:2: this wall with no material in room q lands on a wall of brick in room p, at a:3:3"
 }
 
+test "rooms can't share a wall of two materials" {
+  text = "legend\nfloor .\ndoor A d\n"
+    + tile("brick b for brick", "??? ?#? ???")
+    + tile("brick_run - for brick", "??? s#s ???")
+    + tile("stone for stone", "??? ?#? ???")
+    + "room west\nwall # brick\n|####\n|#.A\n|####\n"
+    + "room east\nwall # stone\n|###\n|A.#\n|###\n"
+  expect refusal_of(text)
+    == "a:23:2: this wall of stone in room east lands on a wall of brick in room west, at a:18:5"
+}
+
 test "a room fits in another's empty corner" {
   cells = cells_of("|.\n|..", "|.", 1, 0)
   expect cells.size == 4 and cells.get(Point { x: 1, y: 0 })?.room == 1
@@ -47,6 +58,16 @@ test "a shared wall sees both rooms" {
     :same,
     :other(:floor),
   ]
+}
+
+test "a shared wall sees the same material in both rooms" {
+  text = "legend\nfloor .\ndoor A d\n"
+    + tile("brick b for brick", "??? ?#? ???")
+    + tile("brick_run - for brick", "??? s#s ???")
+    + tile("stone for stone", "??? ?#? ???")
+    + "room west\nwall # brick\n|####\n|#.A\n|####\n"
+    + "room east\nwall # brick\n|###\n|A.#\n|###\n"
+  expect preview_of(text) == "b----b\nb.AA.b\nb----b\n"
 }
 
 test "a wall that isn't shared doesn't see the room next door" {

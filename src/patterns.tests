@@ -1,3 +1,5 @@
+import ./helpers { preview_of, tile }
+
 // `symbols` lists the eight conditions in reading order.
 fn pattern(symbols: Str) -> Pattern {
   var conditions = [Condition.anything; 8]
@@ -41,6 +43,18 @@ test "s is a special case of the middle's kind, and ! of x around a wall" {
   expect best_of([pattern("????????"), pattern("x???????")], top_left_corner) == 1
   expect best_of([pattern("x???????"), pattern("!???????")], top_left_corner) == 1
   expect best_of([pattern("s???????"), pattern("????x???")], top_left_corner) is none
+}
+
+test "s outscores the symbols for kinds, and x only beats ?" {
+  text = "legend\nwall #\nwall % brick\nfloor .\n"
+    + tile("wall", "??? ?#? ???")
+    + tile("any 0 for brick", "??? ?#? ???")
+    + tile("other 1 for brick", "??? x#? ???")
+    + tile("open 2 for brick", "??? !#? ???")
+    + tile("walled 3 for brick", "?#? ?#? ???")
+    + tile("same 4 for brick", "?s? ?#? ???")
+    + "room yard\n|%%#%\n|%.%%\n|####\n"
+  expect preview_of(text) == "20#1\n4.34\n####\n"
 }
 
 test "the most specific match wins, wherever it's listed" {

@@ -1,4 +1,4 @@
-// Pins, from a level's text to what's written. It begins with the cases that came with the request.
+// Pins, from a level's text to what's written.
 import ./helpers { any_wall, preview_of, refusal_of, with_legend, world_of, written }
 import ./output
 

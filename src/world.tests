@@ -1,4 +1,4 @@
-import ./helpers { any_wall, refusal_of, with_legend, world_of }
+import ./helpers { any_wall, preview_of, refusal_of, tile, with_legend, world_of }
 
 fn tile_at(world: World, x: Int, y: Int) -> Text? {
   world.patterns[try world.winners[try world.cells.position(Point { x, y })]].tile
@@ -46,6 +46,18 @@ test "a floor or a door doesn't see the room next door" {
   expect tile_at(world, 1, 2) == "edge"
 }
 
+test "doors get tiles by the way that they face and their material" {
+  text = "legend\nwall #\nfloor .\ndoor A one\ndoor B two\n"
+    + tile("wall", "??? ?#? ???")
+    + tile("east >", "??? .+_ ???")
+    + tile("south v", "?.? ?+? ?_?")
+    + tile("iron_west < for iron", "??? _+. ???")
+    + "room hall\n|###\n|#.A\n|#B#\n"
+    + "room vault\ndoor A one iron\n|###\n|A.#\n|###\n"
+    + "room cellar\n|#B#\n|#.#\n|###\n"
+  expect preview_of(text) == "######\n#.><.#\n#v####\n#B#\n#.#\n###\n"
+}
+
 test "a square with a material needs a pattern for just that material, and is told one" {
   (entry, kind, middle) =
     each(("wall X", "wall", "#"), ("floor X", "floor", "."), ("creature X eel", "floor", "."))
@@ -55,6 +67,16 @@ test "a square with a material needs a pattern for just that material, and is to
   expect refusal_of(with_legend(text))
     == "a:3:3: no pattern matches this {kind} of watr. One that would, under `tile NAME for watr`, is:\n{drawn}"
   expect refusal_of(with_legend("{text}tile v for watr\n{drawn}")) == "accepted"
+}
+
+test "a misspelled material is refused" {
+  text = "legend\nwall #\nfloor .\nfloor ~ watr\n"
+    + tile("wall", "??? ?#? ???")
+    + tile("tiles", "??? ?.? ???")
+    + tile("pool for water", "??? ?.? ???")
+    + "room bath\n|####\n|#.~#\n|####\n"
+  expect refusal_of(text)
+    == "a:19:4: no pattern matches this floor of watr. One that would, under `tile NAME for watr`, is:\n  |###\n  |..#\n  |###"
 }
 
 test "paired doors may differ in material" {
