@@ -4,10 +4,10 @@ import os
 import resource
 import shutil
 import signal
-import subprocess
 import time
 
-HEADER = "legend\nwall #\nfloor .\ncreature g goblin\ntile wall\n|???\n|?#?\n|???\nroom cell\n"
+from helpers import HEADER, start_level
+
 CELL = "|###\n|#g#\n|###\n"
 
 # Each of the three files is over 64 MiB in at least one of these.
@@ -19,10 +19,7 @@ LARGE_ROOMS = {
 
 
 def start_save(room, folder, **options):
-    with open("level", "w") as level:
-        level.write(HEADER + room)
-    command = [os.environ["PROGRAM"], "level", "--out", folder]
-    return subprocess.Popen(command, stderr=subprocess.PIPE, text=True, **options)
+    return start_level(f"{HEADER}room cell\n{room}", "--out", folder, **options)
 
 
 def contents(folder):

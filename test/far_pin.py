@@ -3,13 +3,10 @@
 # that $PROGRAM writes. The other room follows it beyond 9999.
 import json
 import os
-import subprocess
 
-with open("level", "w") as level:
-    level.write("legend\nfloor .\ncreature g goblin\ndoor A a\n")
-    level.write("room near\nat 9999 9999\n|.A\nroom far\n|Ag\n")
+from helpers import LEGEND, run_level
 
-subprocess.run([os.environ["PROGRAM"], "level", "--out", "out"], check=True)
+run_level(LEGEND + "door A a\nroom near\nat 9999 9999\n|.A\nroom far\n|Ag\n", "--out", "out")
 assert open("out/preview.txt").read() == "\n" * 9999 + " " * 9999 + ".AAg\n"
 assert json.load(open("out/creatures.json")) == [
     {"name": "goblin", "room": "far", "x": 10002, "y": 9999}

@@ -2,14 +2,13 @@
 # Cuts a large world into rooms, shuffles them, and checks that $PROGRAM puts it together again.
 # An argument sets how many rooms there are on a side.
 import json
-import os
 import random
-import subprocess
 import sys
+
+from helpers import HEADER, drawn, run_level
 
 SIDE = int(sys.argv[1]) if len(sys.argv) > 1 else 100
 WIDTH, HEIGHT = 16, 9
-HEADER = "legend\nwall #\nfloor .\ncreature g goblin\ntile rock\n|???\n|?#?\n|???\n"
 
 
 def doors(column, row, is_broken=False):
@@ -32,23 +31,20 @@ def drawing(column, row, is_broken=False):
     return ["".join(squares) for squares in rows]
 
 
-def compile_level(order, broken=None, pins={}):
-    with open("level", "w") as level:
-        level.write(HEADER)
-        for room in order:
-            level.write(f"room r{room[0]}_{room[1]}\n")
-            if room in pins:
-                level.write(f"at {pins[room][0]} {pins[room][1]}\n")
-            level.writelines(f"door {glyph} {name}\n" for glyph, name, _, _ in doors(*room))
-            level.writelines(f"|{line}\n" for line in drawing(*room, room == broken))
-    command = [os.environ["PROGRAM"], "level", "--out", "out"]
-    return subprocess.run(command, capture_output=True, text=True)
+def level(order, broken=None, pins={}):
+    text = [HEADER]
+    for room in order:
+        text.append(f"room r{room[0]}_{room[1]}\n")
+        if room in pins:
+            text.append(f"at {pins[room][0]} {pins[room][1]}\n")
+        text.extend(f"door {glyph} {name}\n" for glyph, name, _, _ in doors(*room))
+        text.append(drawn(drawing(*room, room == broken)))
+    return "".join(text)
 
 
 order = [(column, row) for column in range(SIDE) for row in range(SIDE)]
 random.Random(1).shuffle(order)
-run = compile_level(order)
-assert run.returncode == 0, run.stderr
+run_level(level(order), "--out", "out")
 
 expected = [
     "".join(parts)
@@ -69,8 +65,7 @@ assert len(creatures) == SIDE * SIDE and all(expected[c["y"]][c["x"]] == "g" for
 
 # Every room may be pinned.
 pins = {(column, row): (40 + column * WIDTH, 30 + row * HEIGHT) for column, row in order}
-run = compile_level(order, pins=pins)
-assert run.returncode == 0, run.stderr
+run_level(level(order, pins=pins), "--out", "out")
 assert open("out/preview.txt").read().splitlines() == [""] * 30 + [" " * 40 + s for s in expected]
 world = json.load(open("out/world.json"))
 assert [(r["x"], r["y"]) for r in world["rooms"]] == [pins[room] for room in order]
@@ -78,6 +73,7 @@ assert [(r["x"], r["y"]) for r in world["rooms"]] == [pins[room] for room in ord
 # A misplaced door in the first room shifts much of the world, and breaks many long loops. The
 # message still names just the four doors around it.
 middle = (SIDE // 2, SIDE // 2)
-run = compile_level([middle] + [room for room in order if room != middle], broken=middle)
-assert run.returncode == 1 and run.stderr.count(" joins ") == 4, run.stderr
+broken = level([middle] + [room for room in order if room != middle], broken=middle)
+run = run_level(broken, "--out", "out", exit_code=1)
+assert run.stderr.count(" joins ") == 4, run.stderr
 assert f"e{middle[0] - 1}_{middle[1]} joins" in run.stderr, run.stderr

@@ -3,20 +3,15 @@
 # and write nothing.
 import itertools
 import os
-import subprocess
+
+from helpers import ANY_WALL, run_program, write
 
 HERE = os.path.realpath(".")
 NAMES = ["world.json", "creatures.json", "preview.txt"]
 
 
-def write(path, text):
-    with open(path, "w") as file:
-        file.write(text)
-
-
 def compile_into(folder):
-    command = [os.environ["PROGRAM"], "tiles", "out/rooms", "--out", folder]
-    return subprocess.run(command, capture_output=True, text=True)
+    return run_program("tiles", "out/rooms", "--out", folder, exit_code=None)
 
 
 def snapshot():
@@ -26,7 +21,7 @@ def snapshot():
 
 os.makedirs("out/sub")
 os.mkdir("game")
-write("tiles", "tile rock\n|???\n|?#?\n|???\n")
+write("tiles", ANY_WALL)
 write("out/rooms", "room r\nwall #\n|#\n")
 write("out/notes", "notes")
 write("game/map", "map")

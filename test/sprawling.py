@@ -1,28 +1,17 @@
 #!/usr/bin/env python3
 # Previews levels whose maps are nearly all empty. That should take about as long as the same rooms
 # do in one line, since it prints about as much.
-import os
-import resource
-import subprocess
+from helpers import HEADER, drawn, run_level
 
 ARM = 5000
 WIDTH, HEIGHT = 7, 5
-HEADER = "legend\nwall #\nfloor .\ntile rock\n|???\n|?#?\n|???\n"
 DOORS = [("N", 0, -1), ("S", 0, 1), ("W", -1, 0), ("E", 1, 0)]
 
 
-def cpu_seconds():
-    usage = resource.getrusage(resource.RUSAGE_CHILDREN)
-    return usage.ru_utime + usage.ru_stime
-
-
-def time_preview(text, expected):
-    with open("level", "w") as level:
-        level.writelines([HEADER] + text)
-    start = cpu_seconds()
-    printed = subprocess.check_output([os.environ["PROGRAM"], "level"], text=True)
-    assert printed == "".join(line + "\n" for line in expected)
-    return cpu_seconds() - start
+def time_preview(rooms, expected):
+    run = run_level(HEADER + rooms)
+    assert run.stdout == "".join(line + "\n" for line in expected)
+    return run.seconds
 
 
 # Puts a room at each (column, row), checks the preview, and returns the time that it took.
@@ -39,10 +28,11 @@ def preview(places, pin=(0, 0)):
                 side[glyph] = glyph
                 text.append(f"door {glyph} d{2 * column + dx}_{2 * row + dy}\n")
         drawing = "###{N}### #.....# {W}.....{E} #.....# ###{S}###".format(**side).split()
+        text.append(drawn(drawing))
         for y, line in enumerate(drawing):
-            text.append(f"|{line}\n")
             expected[row * HEIGHT + y].append(line)
-    return time_preview(text, [""] * pin[1] + [" " * pin[0] + "".join(line) for line in expected])
+    lines = [""] * pin[1] + [" " * pin[0] + "".join(line) for line in expected]
+    return time_preview("".join(text), lines)
 
 
 in_line = preview([(column, 0) for column in range(2 * ARM + 1)])
@@ -58,7 +48,7 @@ sprawling = {
 sprawling["a far pin"] = ([(column, 0) for column in range(2 * ARM + 1)], (9999, 9999))
 times = {shape: preview(*level) for shape, level in sprawling.items()}
 rows = ["#" * (ARM * WIDTH)] + ["#", ""] * (ARM * HEIGHT // 2) + ["#"]
-times["one room"] = time_preview(["room bent\n"] + [f"|{row}\n" for row in rows], rows)
+times["one room"] = time_preview("room bent\n" + drawn(rows), rows)
 
 slow = [f"{time:.2f} s with {shape}" for shape, time in times.items() if time >= 5 * in_line]
 assert not slow, f"{', '.join(slow)}, but {in_line:.2f} s in a line"
