@@ -2,6 +2,7 @@
 import server/scenarios {
   CommandResult, check_concurrent, main_host, read_file, run_command, set_disk_fault, write_file,
 }
+import ./helpers { any_wall, tile }
 
 const common =
   "legend\nwall #\nfloor .\ndoor A a\ncreature g goblin\ntile rock ▒\n|???\n|?#?\n|???\n"
@@ -42,6 +43,15 @@ test "a tie goes to the pattern in the file that's named first" with scenarios {
     write_file("moss", "tile moss %\n|???\n|?#?\n|???\n")
     expect run_command("common moss small") == CommandResult { stdout: "▒.AAg▒\n" }
     expect run_command("small moss common") == CommandResult { stdout: "%.AAg%\n" }
+  })
+}
+
+test "a file of one pattern wins a tie if it's named first, even with CR LF" with scenarios {
+  with_tool(() => {
+    write_file("moss", "// Named first.\r\ntile moss M\r\n  |???\r\n  |.#?\r\n  |???\r\n")
+    write_file("yard", "room yard\n  |##.#.##\n")
+    write_file("rock", "legend\nwall #\nfloor .\n" + tile("rock R", "??? ?#. ???") + any_wall)
+    expect run_command("moss yard rock") == CommandResult { stdout: "#R.M.M#\n" }
   })
 }
 

@@ -60,6 +60,12 @@ test "pins that disagree with the doors are refused" {
     == "b:2:1: room east can't be pinned at ({x}, {y}), since the doors put it at (5, 1) when room west is pinned at (3, 1) by a:2:1"
 }
 
+test "a pin that leaves a gap between two doors is refused" {
+  rooms = "room hall\nat 3 1\n|###\n|#.A\n|###\nroom study\nat 7 1\n|###\n|A.#\n|###\n"
+  expect refusal_of(with_legend(rooms + any_wall))
+    .starts_with("a:7:1: room study can't be pinned at (7, 1), since the doors put it at (6, 1)")
+}
+
 test "a room may touch the map's edges, but the one that's farthest over them is refused" {
   others = "room porch\n|B.A\nroom tower\n|#\n|#\n|.B\n{any_wall}"
   expect preview_of(with_legend("room hall\nat 5 2\n|A.\n"), others) == "#\n#\n.BB.AA.\n"

@@ -24,6 +24,19 @@ test "a wall that no pattern matches is refused, with a pattern that would do" {
 test "rooms whose doors line up are still refused if they collide" {
   expect refusal_of(with_legend("room p\n|.A\n|.#..\nroom q\n|A.\n|#."))
     == "a:6:2: this wall of room q lands on a floor of room p, at a:3:4"
+  expect refusal_of(
+    with_legend("room hall\n|###\n|#.A\n|#.# .\n|###\nroom study\n|###\n|A.#\n|#.#\n|###")
+  ) == "a:9:3: this floor of room study lands on a floor of room hall, at a:4:6"
+}
+
+test "a ring of walled rooms compiles, unless one of them is too wide" {
+  tiles = with_legend(any_wall + tile("across -", "??? =#= ???") + tile("down |", "?=? ?#? ?=?"))
+  rooms = "room hall\n|####\n|#g.A\n|#D##\nroom study\n|####\n|A..#\n|##B#\n"
+    + "room store\n|##B#\n|C..#\n|####\n"
+  expect preview_of(tiles, "{rooms}room crypt\n|#D##\n|#..C\n|####")
+    == "#--##--#\n|g.AA..|\n#D-##-B#\n#D-##-B#\n|..CC..|\n#--##--#\n"
+  expect refusal_of(tiles, "{rooms}room crypt\n|#D###\n|#...C\n|#####")
+    .starts_with("b:15:6: the loop through doors d, a, b, c can't close")
 }
 
 test "an open loop is named, and not the collision that it causes" {
