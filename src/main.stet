@@ -1,12 +1,11 @@
 // levelmap FILE... [--out FOLDER]
 import cli
 import io
-import ./drafts { with_draft }
 import ./level
 import ./output
-import ./symlinks
+import ./saving { InputInTheWay, check_inputs_are_safe, save }
 import ./syntax { Refusal }
-import ./world { World }
+import ./world
 
 // Compiles rooms that are drawn in characters into one world. Without --out, it prints the preview.
 data Options {
@@ -17,12 +16,6 @@ data Options {
 Options is cli.Cli { files as "FILE", out as "-o --out FOLDER" }
 
 type Files = List<cli.File> where it.size > 0
-
-table Output | file_name: Str {
-  map        | "world.json"
-  creatures  | "creatures.json"
-  preview    | "preview.txt"
-}
 
 type Failure = refused(Refusal) | bad_input(Text) | write_failed(Text)
 
@@ -74,58 +67,12 @@ fn run(options: Options) {
     } else {
       io.with_stdout(add => output.write_preview(compiled, add))
     }
-  } catch io.Error(e) {
-    fail Failure.write_failed("{e.unquoted()}")
-  }
-}
-
-fn check_inputs_are_safe(inputs: [cli.File], out: Path) {
-  for input in inputs {
-    for each_output in Output.all {
-      path: Path = "{out}/{each_output.file_name}"
-      if symlinks.is_link(path) {
-        if symlinks.leads_to(out, each_output.file_name, input.path()) {
-          fail Failure.bad_input("{path.display()}: it's a symbolic link to a file of the level")
-        }
-      } else if io.is_same_file(input.path(), path) {
-        fail Failure.bad_input("{input.text()} is part of the level, and would be overwritten")
-      }
+  } catch e {
+    fail match e {
+      InputInTheWay(input) => Failure.bad_input(input.message)
+      io.Error(error) => Failure.write_failed("{error.unquoted()}")
     }
   }
-}
-
-// The lock keeps two runs from leaving some files of each.
-fn save(compiled: World, out: Path) {
-  // No file is replaced until all three have been written. Disk.publish is how a save does that.
-  claim never uses Fs.rename except [Disk.publish]
-  claim before Disk.publish(_, _, _) {
-    output.write_map returned _
-      and output.write_creatures returned _
-      and output.write_preview returned _
-  }
-
-  folder = io.Folder.open_or_create(out)
-  _lock = folder.lock()
-  for file in Output.all {
-    if folder.stat(file.file_name)?.kind == :link { fail folder.error(file.file_name, :link) }
-  }
-
-  with_draft(folder, Output.map.file_name, map => {
-    with_draft(folder, Output.creatures.file_name, creatures => {
-      with_draft(folder, Output.preview.file_name, preview => {
-        map.write(add => output.write_map(compiled, add))
-        creatures.write(add => output.write_creatures(compiled, add))
-        preview.write(add => output.write_preview(compiled, add))
-
-        // The map goes last, since freeing a large old one takes a while.
-        creatures.put_in_place()
-        preview.put_in_place()
-        map.put_in_place()
-      })
-    })
-  })
-
-  folder.sync()
 }
 
 fn main() -> u8 {

@@ -58,3 +58,17 @@ for folder, name, target in itertools.product(["out", "alias"], NAMES, ELSEWHERE
     assert f" {folder}/{name}: it's a symbolic link" in run.stderr, case
     assert snapshot() == before, case
     os.rename("kept", f"out/{name}")
+
+# With two at once, one that leaves the folder is reported as soon as it's met, and one that stays
+# in it only if nothing else is wrong.
+for first, second, code, blamed in [
+    ("../game/map", "rooms", 3, "world.json"),
+    ("notes", "rooms", 2, "creatures.json"),
+    ("notes", "../game/map", 3, "creatures.json"),
+    ("notes", "notes", 3, "world.json"),
+]:
+    for name, target in ("world.json", first), ("creatures.json", second):
+        os.remove(f"out/{name}")
+        os.symlink(target, f"out/{name}")
+    run = compile_into("out")
+    assert run.returncode == code and f" out/{blamed}: " in run.stderr, (first, second, run.stderr)

@@ -5,26 +5,27 @@ import io
 import system
 
 // The most that Linux follows for one path. Any more are taken for a loop.
-const max_links = 40
+const max_symlinks = 40
 
-pub fn is_link(path: Path) -> Bool { file_details.metadata(path, follow: false)?.kind == :link }
+pub fn is_symlink(path: Path) -> Bool { file_details.metadata(path, follow: false)?.kind == :link }
 
-// Whether the link `name` leads to `file`. Fails with :link if it can't be followed within the
-// folder `top`, whatever the reason.
-pub fn leads_to(top: Path, name: Str, file: Path) -> Bool {
-  link: Path = "{top}/{name}"
+// A symlink is out of reach if it can't be followed within its folder, whatever the reason.
+pub type Comparison = same_file | different | out_of_reach
+
+// Compares `file` with what the symlink `name` in the folder `top` points to.
+pub fn compare(top: Path, name: Str, file: Path) -> Comparison {
   {
-    if not stays_inside(top, name) { fail io.error(link, :denied) }
-    io.is_same_file(link, file)
+    if not stays_inside(top, name) { return :out_of_reach }
+    if io.is_same_file("{top}/{name}", file) { :same_file } else { :different }
   } catch _ {
-    fail io.error(link, :link)
+    :out_of_reach
   }
 }
 
 // Whether following `name` comes to an end, at a file or at nothing, without leaving the folder.
 fn stays_inside(top: Path, name: Str) -> Bool {
   folder = io.Folder.open_to_read(top)
-  var reached = List<Text>(), ahead: List<Text> = [name], links = 0
+  var reached = List<Text>(), ahead: List<Text> = [name], followed = 0
   while not ahead.is_empty() {
     step = ahead.remove(0)
     if step == ".." {
@@ -38,8 +39,8 @@ fn stays_inside(top: Path, name: Str) -> Bool {
     if stat.kind is :folder { continue }
     if stat.kind is not :link { return true }
     _ = reached.pop()
-    links += 1
-    if links > max_links { return false }
+    followed += 1
+    if followed > max_symlinks { return false }
     target = system.decode_file_name(file_details.link_target_in(folder, path))
     var steps = steps_of(target)
     if target.starts_with("/") {
