@@ -1,37 +1,14 @@
 // Gathers the rooms and the tile patterns from all of a level's files.
-import ./grid { Kind, Material }
-import ./patterns { Condition, Pattern }
+import ./patterns { Pattern }
 import ./rooms { Legend, Room }
-import ./syntax { Refusal, Row, Section, Source }
+import ./syntax { Refusal, Section, Source }
+import ./tileset { TileSet, are_tiles_distinct, do_glyphs_agree, is_spelled, read_pattern }
 
 pub data File { name: Text, text: Text }
 
 pub type Level { pub readonly rooms: List<Room>, pub readonly patterns: List<Pattern> }
   claim are_tiles_distinct(@patterns)
   claim do_glyphs_agree(@patterns)
-
-// The kinds of square that have a tile without any pattern. It's named after the kind.
-pub const plain_kinds: List<Kind> = [:empty, :floor, :door]
-
-pub fn is_reserved(tile: Str) -> Bool { plain_kinds.any(kind => kind.name == tile) }
-
-// Whether each tile's name stands for just one kind and material.
-pub spec fn are_tiles_distinct(all: [Pattern]) -> Bool {
-  every one in all {
-    not is_reserved(one.tile) and every other in all {
-      if one.tile == other.tile { one.kind == other.kind and one.material == other.material }
-    }
-  }
-}
-
-// Whether no tile is given two different characters for the preview.
-spec fn do_glyphs_agree(all: [Pattern]) -> Bool {
-  every one in all {
-    every other in all {
-      if one.tile == other.tile and one.glyph is some(a) and other.glyph is some(b) { a == b }
-    }
-  }
-}
 
 pub fn read_level(files: [File]) -> Level {
   claim if succeeds {
@@ -41,18 +18,22 @@ pub fn read_level(files: [File]) -> Level {
   var sections = List<Section>(), files_with_rooms = Set<Text>()
   for file in files {
     parsed = syntax.parse(file.name, file.text)
-    if parsed.any(section => section.heading is :room(_)) {
-      if files_with_rooms.has(file.name) {
-        fail Refusal { source: none, message: "{file.name} has rooms, and is given twice" }
-      }
-
-      files_with_rooms.add(file.name)
-    }
-
+    if has_rooms(parsed) { add_file_once(edit files_with_rooms, file.name) }
     sections.append(parsed)
   }
 
   gather(sections, shared_legend(sections))
+}
+
+fn has_rooms(sections: [Section]) -> Bool { sections.any(section => section.heading is :room(_)) }
+
+// Otherwise a file that's given twice would be refused for a room that clashes with itself.
+fn add_file_once(edit files_with_rooms: Set<Text>, name: Str) {
+  if files_with_rooms.has(name) {
+    fail Refusal { source: none, message: "{name} has rooms, and is given twice" }
+  }
+
+  files_with_rooms.add(name)
 }
 
 // A legend covers every room, even one that comes before it.
@@ -84,69 +65,23 @@ spec fn has_patterns_of(all: [Pattern], sections: [Section]) -> Bool {
   }
 }
 
-// Whether its kind is drawn in the middle, and each condition where its neighbor would be.
-spec fn is_spelled(pattern: Pattern, rows: [Row]) -> Bool {
-  opaque
-  rows.size == 3
-    and pattern.kind is not :empty
-    and rows[1].glyphs.get(1) == patterns.exactly(pattern.kind).symbol
-    and every i, offset in grid.neighbor_offsets {
-      rows[1 + offset.y].glyphs.get(1 + offset.x) == pattern.conditions[i].symbol
-    }
-}
-
+// Rooms and patterns are read in one pass, so that the fault that's written first is reported.
 fn gather(sections: [Section], legend: Legend) -> Level {
   proved require legend.is_listed_in(sections)
   claim if succeeds {
     has_rooms_of(result.rooms, sections, legend) and has_patterns_of(result.patterns, sections)
   }
 
-  var all_rooms = List<Room>(), room_sources = Map<Text, Source>()
-  var all_patterns = List<Pattern>(), first_patterns = Map<Text, (Pattern, Source)>()
-  var first_glyphs = Map<Text, (Char, Source)>()
+  var all_rooms = List<Room>(), room_names = Map<Text, Source>(), tiles = TileSet.new()
   for done, section in sections {
-    invariant has_patterns_of(all_patterns, sections[..done])
-    invariant every pattern in all_patterns {
-      not is_reserved(pattern.tile)
-        and first_patterns.get(pattern.tile) is some((first, _))
-        and first.kind == pattern.kind
-        and first.material == pattern.material
-    }
-
-    invariant every pattern in all_patterns {
-      pattern.glyph is none or first_glyphs.get(pattern.tile)?.0 == pattern.glyph
-    }
+    invariant has_patterns_of(tiles.patterns, sections[..done])
 
     match section.heading {
       :legend => {}
-      :tile(name, glyph, material) => {
-        pattern = read_pattern(name, glyph, material, section)
-        (first, earlier) = first_patterns.get_or_insert(name, (pattern, section.source))
-        if pattern.kind != first.kind or pattern.material != first.material {
-          here = grid.describe(pattern.kind, pattern.material)
-          there = grid.describe(first.kind, first.material)
-          fail section.source.refusal(
-            "tile {name} is for a {here} here, but for a {there} at {earlier.text()}"
-          )
-        }
-
-        if glyph is some(own) {
-          (shown, shown_at) = first_glyphs.get_or_insert(name, (own, section.source))
-          if own != shown {
-            fail section.source.refusal(
-              "tile {name} is shown as `{own}` here, but as `{shown}` at {shown_at.text()}"
-            )
-          }
-        }
-
-        all_patterns.push(pattern)
-      }
+      :tile(name, glyph, material) =>
+        tiles.add(read_pattern(name, glyph, material, section), section.source)
       :room(name) => {
-        if room_sources.get(name) is some(earlier) {
-          fail section.source.refusal("there's already a room {name} at {earlier.text()}")
-        }
-
-        room_sources[name] = section.source
+        add_room_once(edit room_names, name, section.source)
         all_rooms.push(rooms.read_room(name, section, legend))
       }
     }
@@ -156,45 +91,13 @@ fn gather(sections: [Section], legend: Legend) -> Level {
     fail Refusal { source: none, message: "the level has no rooms" }
   }
 
-  Level { rooms: all_rooms, patterns: all_patterns }
+  Level { rooms: all_rooms, patterns: tiles.patterns }
 }
 
-fn read_pattern(tile: Str, glyph: Char?, material: Material, section: Section) -> Pattern {
-  claim if succeeds {
-    result.tile == tile
-      and result.glyph == glyph
-      and result.material == material
-      and is_spelled(result, section.rows)
+fn add_room_once(edit room_names: Map<Text, Source>, name: Str, source: Source) {
+  if room_names.get(name) is some(earlier) {
+    fail source.refusal("there's already a room {name} at {earlier.text()}")
   }
 
-  claim if succeeds { not is_reserved(tile) }
-
-  rows = section.rows
-  if is_reserved(tile) {
-    fail section.source.refusal("a tile can't be called {tile}, since that name is taken")
-  }
-
-  if rows.size != 3 or rows.any(row => row.glyphs.size != 3) {
-    fail section.source.refusal("tile {tile} needs a pattern of 3 rows of 3 symbols")
-  }
-
-  kind: Kind = match rows[1].glyphs[1] {
-    '#' => :wall
-    '.' => :floor
-    '+' => :door
-    else => fail rows[1].source.moved_right(1)
-      .refusal("the middle of a pattern has to be `#`, `.` or `+`, the square itself")
-  }
-
-  var conditions = [Condition.anything; 8]
-  for i, offset in grid.neighbor_offsets {
-    row = rows[offset.y + 1]
-    x = offset.x + 1
-    conditions[i] = Condition.all.first_where(condition => condition.symbol == row.glyphs[x]) else {
-      symbols = Condition.all.map(condition => "{condition.symbol}").join(" ")
-      fail row.source.moved_right(x).refusal("a pattern's symbols are {symbols}")
-    }
-  }
-
-  Pattern { tile, glyph, kind, material, conditions }
+  room_names[name] = source
 }

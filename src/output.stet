@@ -4,9 +4,9 @@
 import io
 import json { Json }
 import ./grid { Area, Kind, Material, Point }
-import ./level
 import ./patterns { Pattern }
 import ./rooms { Creature, Door, Square }
+import ./tileset
 import ./world { World }
 
 data RoomEntry is Json { name: Text, x: Int, y: Int, width: Int, height: Int }
@@ -203,13 +203,13 @@ fn list_tiles(world: World) -> Tiles {
   claim result.cover(world.patterns)
 
   var tiles = Tiles {}
-  for done, kind in level.plain_kinds {
+  for done, kind in tileset.plain_kinds {
     invariant tiles.kinds.size == tiles.names.size and tiles.materials.size == tiles.names.size
     invariant every i in 0..done {
-      tiles.has(level.plain_kinds[i].name, level.plain_kinds[i], none)
+      tiles.has(tileset.plain_kinds[i].name, tileset.plain_kinds[i], none)
     }
 
-    invariant every name, _ in tiles.numbers { level.is_reserved(name) }
+    invariant every name, _ in tiles.numbers { tileset.is_reserved(name) }
 
     tiles.add(kind.name, kind, none)
   }
@@ -217,7 +217,7 @@ fn list_tiles(world: World) -> Tiles {
   for done, pattern in world.patterns {
     invariant tiles.cover(world.patterns[..done])
     invariant every name, _ in tiles.numbers {
-      level.is_reserved(name) or any i in 0..done { world.patterns[i].tile == name }
+      tileset.is_reserved(name) or any i in 0..done { world.patterns[i].tile == name }
     }
 
     if not tiles.numbers.has(pattern.tile) {

@@ -2,12 +2,13 @@
 // reach the output.
 import ./grid { Area, Point }
 import ./layout
-import ./level { Level, are_tiles_distinct }
+import ./level { Level }
 import ./links
 import ./overlay { Cells }
 import ./patterns { Pattern, Site }
 import ./pins
 import ./rooms { Room }
+import ./tileset { are_tiles_distinct }
 
 pub type World {
   pub readonly rooms: List<Room>,
