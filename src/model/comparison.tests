@@ -5,7 +5,7 @@ import ../level
 import ../output
 import ../syntax
 import ../world
-import ./model { CreatureLine, MapFile, Picture, modeled }
+import ./model { CreatureLine, Fault, MapFile, Picture, modeled }
 import ./plan_text { files_of }
 import ./plans { Join, Plan, place }
 import ./random_plans { random_plan }
@@ -51,69 +51,108 @@ fn expect_an_open_loop(plan: Plan, message: Str) {
   }
 }
 
-const door_faults: List<Text> = ["nowhere", "a third time", "already in this room", "has to face"]
+// What the random levels have to include. Some can only come up with materials, or with pins.
+table Case          | needs_materials: Bool | needs_pins: Bool {
+  two_characters    | false                 | false
+  lone_door         | false                 | false
+  third_door        | false                 | false
+  doors_in_one_room | false                 | false
+  doors_not_facing  | false                 | false
+  apart             | false                 | false
+  open_loop         | false                 | false
+  collision         | false                 | false
+  walls_differ      | true                  | false
+  no_pattern        | false                 | false
+  pins_disagree     | false                 | true
+  off_the_map       | false                 | true
+  no_shared_wall    | false                 | false
+  shared_wall       | false                 | false
+  closed_loop       | false                 | false
+  several_pins      | false                 | true
+  follows_a_pin     | false                 | true
+}
+
+fn Case.can_come_up(self, has_materials: Bool, has_pins: Bool) -> Bool {
+  (has_materials or not @needs_materials) and (has_pins or not @needs_pins)
+}
+
+fn door_case(message: Str) -> Case {
+  if message.contains("nowhere") { return :lone_door }
+  if message.contains("a third time") { return :third_door }
+  if message.contains("already in this room") { return :doors_in_one_room }
+  expect message.contains("has to face")
+  :doors_not_facing
+}
+
+// Expects the message to be about the model's fault, and returns which case that is.
+fn expect_refusal(plan: Plan, fault: Fault, message: Str) -> Case {
+  match fault {
+    :two_characters(tile, later, earlier) => {
+      expect message.starts_with("tile {tile} is shown as `{later}` here, but as `{earlier}` at ")
+      :two_characters
+    }
+    :unpaired(letter) => {
+      expect message.starts_with("door {letter} ")
+      door_case(message)
+    }
+    :apart(room) => {
+      expect message == "no doors lead from room r0 to room r{room}"
+      :apart
+    }
+    :open_loop => {
+      expect_an_open_loop(plan, message)
+      :open_loop
+    }
+    :collision => {
+      expect message.contains("lands on")
+      :collision
+    }
+    :walls_differ => {
+      expect message.contains("wall of brick in room")
+        and message.contains("wall with no material in room")
+      :walls_differ
+    }
+    :no_pattern => {
+      expect message.starts_with("no pattern matches")
+      :no_pattern
+    }
+    :pins_disagree(room) => {
+      expect message.starts_with("room r{room} can't be pinned at")
+      :pins_disagree
+    }
+    :off_the_map => {
+      expect message.contains("over the map's")
+      :off_the_map
+    }
+  }
+}
+
+// Expects the compiler to give the model's answer, and returns the cases that the plan has.
+fn expect_agreement(plan: Plan, files: [level.File]) -> List<Case> {
+  built = modeled(plan) catch fault {
+    return [expect_refusal(plan, fault, reason_to_refuse(files))]
+  }
+
+  expect compiled(files) == built.picture
+  var cases: List<Case> = [if built.shares_a_wall { :shared_wall } else { :no_shared_wall }]
+  pins = plan.rooms.count(room => room.pin is not none)
+  if plan.joins.size >= plan.rooms.size { cases.push(:closed_loop) }
+  if pins > 1 { cases.push(:several_pins) }
+  if 0 < pins < plan.rooms.size { cases.push(:follows_a_pin) }
+  cases
+}
 
 test "the compiler agrees with the model" {
   set_time_limit(120s)
   (has_materials, has_pins) = (each(false, true), each(false, true))
-  var seen = Map<Text, Int>()
+  var seen = Map<Case, Int>()
   for seed in 0..8000 {
     plan = random_plan(u64(seed), has_materials, has_pins)
-    files = files_of(plan, u64(seed))
-    match modeled(plan) {
-      :two_characters(tile, later, earlier) => {
-        expect reason_to_refuse(files)
-          .starts_with("tile {tile} is shown as `{later}` here, but as `{earlier}` at ")
-        seen.increment("two characters")
-      }
-      :unpaired(letter) => {
-        message = reason_to_refuse(files)
-        expect message.starts_with("door {letter} ")
-        seen.increment(
-          door_faults.first_where(fault => message.contains(fault)) else panic("{message}")
-        )
-      }
-      :apart(room) => {
-        expect reason_to_refuse(files) == "no doors lead from room r0 to room r{room}"
-        seen.increment("apart")
-      }
-      :open_loop => {
-        expect_an_open_loop(plan, reason_to_refuse(files))
-        seen.increment("open loop")
-      }
-      :collision => {
-        expect reason_to_refuse(files).contains("lands on")
-        seen.increment("collision")
-      }
-      :walls_differ => {
-        message = reason_to_refuse(files)
-        expect message.contains("wall of brick in room")
-          and message.contains("wall with no material in room")
-        seen.increment("walls differ")
-      }
-      :no_pattern => {
-        expect reason_to_refuse(files).starts_with("no pattern matches")
-        seen.increment("no pattern")
-      }
-      :pins_disagree(room) => {
-        expect reason_to_refuse(files).starts_with("room r{room} can't be pinned at")
-        seen.increment("pins disagree")
-      }
-      :off_the_map => {
-        expect reason_to_refuse(files).contains("over the map's")
-        seen.increment("off the map")
-      }
-      :built(picture, shares_a_wall) => {
-        expect compiled(files) == picture
-        seen.increment(if shares_a_wall { "shared wall" } else { "built" })
-        if plan.joins.size >= plan.rooms.size { seen.increment("closed loop") }
-        if plan.pins.size > 1 { seen.increment("several pins") }
-        if 0 < plan.pins.size < plan.rooms.size { seen.increment("follows a pin") }
-      }
-    }
+    for case in expect_agreement(plan, files_of(plan, u64(seed))) { seen.increment(case) }
   }
 
-  expect seen.size == (if has_materials { 13 } else { 12 }) + (if has_pins { 4 } else { 0 })
+  expect Case.all.filter(case => seen.has(case))
+    == Case.all.filter(case => case.can_come_up(has_materials, has_pins))
   expect seen.all((_, count) => count >= 10)
 }
 

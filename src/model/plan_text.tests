@@ -1,7 +1,7 @@
 // Writes a plan as a level's files.
 import random
 import ../level
-import ./plans { Plan, Tile, corners, is_overridden }
+import ./plans { Plan, Tile, is_overridden }
 
 // Mixes the three kinds of section, keeping each kind in its order, and cuts them into files.
 pub fn files_of(plan: Plan, seed: u64) -> List<level.File> {
@@ -50,11 +50,12 @@ fn tile_section(plan: Plan, i: Int) -> Text {
 }
 
 fn room_section(plan: Plan, i: Int) -> Text {
-  var text = "room r{i}\n{plan.legends[i].entries}"
-  paint = plan.paints[i]
+  room = plan.rooms[i]
+  paint = room.paint
+  var text = "room r{i}\n{room.legend.entries}"
   if paint.wall is some(material) { text.add("wall # {material}\n") }
   if paint.ground is some(material) { text.add("ground {material}\n") }
-  if plan.pins.get(i) is some((x, y)) { text.add("at {x} {y}\n") }
+  if room.pin is some((x, y)) { text.add("at {x} {y}\n") }
   for join in plan.joins {
     if is_overridden(join.letter) {
       text.add("door {join.letter} {join.letter} {paint.door else ""}\n")
@@ -62,10 +63,9 @@ fn room_section(plan: Plan, i: Int) -> Text {
   }
 
   // Every other room ends with an empty row.
-  room = plan.rooms[i]
-  (_, (right, bottom)) = corners(room.keys())
+  (_, (right, bottom)) = room.corners()
   for y in 0..=bottom + i % 2 {
-    row = List.filled_by(right + 1, x => "{room.get((x, y)) else ' '}").join("")
+    row = List.filled_by(right + 1, x => "{room.squares.get((x, y)) else ' '}").join("")
     text.add("|{row}\n")
   }
 

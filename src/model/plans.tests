@@ -31,12 +31,16 @@ pub data Paint { wall: Text? = none, ground: Text? = none, door: Text? = none }
 // One of a tile's patterns, whose nine symbols are in reading order.
 pub data Tile { name: Text = "", symbols: Text, glyph: Char? = none, material: Text? = none }
 
+pub data PlannedRoom {
+  squares: Map<Spot, Char>,
+  legend: OwnLegend,
+  paint: Paint = Paint {},
+  pin: Spot? = none,
+}
+
 pub data Plan {
-  rooms: List<Map<Spot, Char>> = [],
-  legends: List<OwnLegend> = [],  // one for each room
-  paints: List<Paint> = [],       // one for each room
-  ground: Text? = none,           // the shared one
-  pins: Map<Int, Spot> = Map(),   // by room, in their order
+  rooms: List<PlannedRoom> = [],
+  ground: Text? = none,  // the shared one
   joins: List<Join> = [],
   patterns: List<Tile> = [],
   spoiled: Char? = none,  // a door that isn't one of a proper pair
@@ -64,8 +68,11 @@ pub fn corners(spots: [Spot]) -> (Spot, Spot) {
   ((xs[0], ys[0]), (xs[xs.size - 1], ys[ys.size - 1]))
 }
 
-pub fn moved(room: Map<Spot, Char>, by: Spot) -> Map<Spot, Char> {
-  Map.of(room.keys(), ((x, y)) => ((x + by.0, y + by.1), room[(x, y)]))
+pub fn PlannedRoom.corners(self) -> (Spot, Spot) { corners(@squares.keys()) }
+
+pub fn PlannedRoom.moved(self, by: Spot) -> PlannedRoom {
+  squares = Map.of(@squares.keys(), ((x, y)) => ((x + by.0, y + by.1), @squares[(x, y)]))
+  PlannedRoom { ..self, squares }
 }
 
 // Places the rooms that can be reached from `start`, or returns none if the joins disagree.

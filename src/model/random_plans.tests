@@ -1,16 +1,13 @@
 // Draws random plans. Many have a fault, so that each kind of refusal is tried too.
 import random
-import ./plans {
-  Join, OwnLegend, Paint, Plan, Spot, Tile, corners, kind_of_square, moved, place, steps,
-}
+import ./plans { Join, OwnLegend, Plan, PlannedRoom, Spot, Tile, kind_of_square, place, steps }
 
 pub fn random_plan(seed: u64, has_materials: Bool, has_pins: Bool) -> Plan {
   var rng = random.new(seed), plan = Plan {}
   count = 1 + rng.below(6)
   for _ in 0..count {
-    plan.rooms.push(random_room(edit rng))
-    plan.legends.push(OwnLegend.all[rng.below(OwnLegend.all.size)])
-    plan.paints.push(Paint {})
+    squares = random_squares(edit rng)
+    plan.rooms.push(PlannedRoom { squares, legend: OwnLegend.all[rng.below(OwnLegend.all.size)] })
   }
 
   // Each room is joined to an earlier one, and any further doors make loops.
@@ -18,12 +15,12 @@ pub fn random_plan(seed: u64, has_materials: Bool, has_pins: Bool) -> Plan {
     b = if n < count { n } else { rng.below(count) }
     a = rng.below(min(n, count))
     step = steps[rng.below(4)]
-    a_at = doorway(edit rng, plan.rooms[a], step) else continue
-    b_at = doorway(edit rng, plan.rooms[b], (-step.0, -step.1)) else continue
+    a_at = doorway(edit rng, plan.rooms[a].squares, step) else continue
+    b_at = doorway(edit rng, plan.rooms[b].squares, (-step.0, -step.1)) else continue
     if a == b { continue }
     letter = Char(u8(64 + n))
-    plan.rooms[a][a_at] = letter
-    plan.rooms[b][b_at] = letter
+    plan.rooms[a].squares[a_at] = letter
+    plan.rooms[b].squares[b_at] = letter
     plan.joins.push(Join { letter, a, a_at, b, b_at, step })
   }
 
@@ -55,7 +52,7 @@ fn maybe(edit rng: random.Rng, one_in: Int, material: Str) -> Text? {
 }
 
 // A walled rectangle, which may have margins. A ragged one also has holes, and walls inside it.
-fn random_room(edit rng: random.Rng) -> Map<Spot, Char> {
+fn random_squares(edit rng: random.Rng) -> Map<Spot, Char> {
   var room = Map<Spot, Char>()
   (left, top) = (rng.below(3), rng.below(3))
   width = 3 + rng.below(3)
@@ -89,16 +86,18 @@ fn doorway(edit rng: random.Rng, room: Map<Spot, Char>, step: Spot) -> Spot? {
 // Brick and water are each used by two kinds of square, which `s` has to tell apart.
 fn add_materials(edit plan: Plan, edit rng: random.Rng) {
   plan.ground = maybe(edit rng, 3, "sand")
-  for edit paint in plan.paints {
+  for edit room in plan.rooms {
+    edit paint = room.paint
     paint.wall = maybe(edit rng, 4, "brick")
     paint.ground = maybe(edit rng, 4, "brick") else maybe(edit rng, 6, "water")
     paint.door = maybe(edit rng, 3, "iron") else maybe(edit rng, 4, "water")
   }
 
   for edit room in plan.rooms {
-    for spot in room.keys() {
-      if room[spot] == '#' { room[spot] = pick(edit rng, "#######%") }
-      if room[spot] == '.' { room[spot] = pick(edit rng, "...~~e") }
+    for spot in room.squares.keys() {
+      edit glyph = room.squares[spot]
+      if glyph == '#' { glyph = pick(edit rng, "#######%") }
+      if glyph == '.' { glyph = pick(edit rng, "...~~e") }
     }
   }
 
@@ -126,12 +125,12 @@ fn add_materials(edit plan: Plan, edit rng: random.Rng) {
 fn add_pins(edit plan: Plan, edit rng: random.Rng) {
   origins = place(plan.joins, 0) else Map()
   (east, south) = (rng.below(14), rng.below(14))
-  for i, room in plan.rooms {
+  for i, edit room in plan.rooms {
     if rng.below(3) == 0 { continue }
-    ((x, y), _) = corners(moved(room, origins.get(i) else (0, 0)).keys())
+    ((x, y), _) = room.moved(origins.get(i) else (0, 0)).corners()
     (dx, dy) = if rng.below(16) == 0 { steps[rng.below(4)] } else { (0, 0) }
     pin = (x + east + dx, y + south + dy)
-    if pin.0 >= 0 and pin.1 >= 0 { plan.pins[i] = pin }
+    if pin.0 >= 0 and pin.1 >= 0 { room.pin = pin }
   }
 }
 
@@ -163,8 +162,8 @@ fn spoil_a_door(edit plan: Plan, edit rng: random.Rng) {
   for _ in 0..=rng.below(2) {
     (room, step) = (rng.below(plan.rooms.size), steps[rng.below(4)])
     if drawn is [(first_room, (dx, dy))] and first_room != room and step == (-dx, -dy) { continue }
-    at = doorway(edit rng, plan.rooms[room], step) else continue
-    plan.rooms[room][at] = letter
+    at = doorway(edit rng, plan.rooms[room].squares, step) else continue
+    plan.rooms[room].squares[at] = letter
     plan.spoiled = letter
     drawn.push((room, step))
   }
