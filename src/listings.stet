@@ -1,7 +1,7 @@
 // Lists the rooms, the doors and the creatures, each with its place on the map.
 import json { Json }
 import ./grid { Area, Kind, Point }
-import ./rooms { Creature, Door }
+import ./rooms { Creature, Door, Room }
 import ./world { World }
 
 pub data RoomEntry is Json { name: Text, x: Int, y: Int, width: Int, height: Int }
@@ -48,6 +48,28 @@ pub fn room_entry(world: World, index: Size) -> RoomEntry {
   RoomEntry { name: room.name, x: at.x, y: at.y, width: area.width(), height: area.height() }
 }
 
+// Where a door or a creature is kept: which room has it, and where in that room's list.
+data Slot { room: Size, index: Size }
+
+// The slots of all the rooms in order, if each has `count` of them.
+fn slots(rooms: [Room], count: fn(Room) -> Size) -> List<Slot> {
+  claim result.size == rooms.sum(room => count(room))
+  claim every slot in result {
+    slot.room < rooms.size and slot.index < count(rooms[slot.room])
+  }
+
+  claim every room in 0..rooms.size {
+    every index in 0..count(rooms[room]) { result.has(Slot { room, index }) }
+  }
+
+  var all = List<Slot>()
+  for room in 0..rooms.size {
+    for index in 0..count(rooms[room]) { all.push(Slot { room, index }) }
+  }
+
+  all
+}
+
 spec fn lists_creature(
   entries: [CreatureEntry],
   world: World,
@@ -70,29 +92,12 @@ pub fn creature_entries(world: World) -> List<CreatureEntry> {
   // No creature is off the map or inside a wall.
   claim every entry in result { map_has(world, entry.x, entry.y, :floor) }
 
-  var creatures = List<CreatureEntry>()
-  for index, room in world.rooms {
-    invariant creatures.size == world.rooms[..index].sum(earlier => earlier.creatures.size)
-    invariant every entry in creatures { map_has(world, entry.x, entry.y, :floor) }
-    invariant every r in 0..index {
-      every creature in world.rooms[r].creatures { lists_creature(creatures, world, r, creature) }
-    }
-
-    for done, creature in room.creatures {
-      invariant creatures.size == world.rooms[..index].sum(earlier => earlier.creatures.size) + done
-      invariant every entry in creatures { map_has(world, entry.x, entry.y, :floor) }
-      invariant every r in 0..index {
-        every earlier in world.rooms[r].creatures { lists_creature(creatures, world, r, earlier) }
-      }
-
-      invariant every c in 0..done { lists_creature(creatures, world, index, room.creatures[c]) }
-
-      at = position(world, index, creature.at)
-      creatures.push(CreatureEntry { name: creature.name, room: room.name, x: at.x, y: at.y })
-    }
-  }
-
-  creatures
+  slots(world.rooms, room => room.creatures.size).map(slot => {
+    room = world.rooms[slot.room]
+    creature = room.creatures[slot.index]
+    at = position(world, slot.room, creature.at)
+    CreatureEntry { name: creature.name, room: room.name, x: at.x, y: at.y }
+  })
 }
 
 spec fn lists_door(entries: [DoorEntry], world: World, room: Int, door: Door) -> Bool {
@@ -112,33 +117,10 @@ pub fn door_entries(world: World) -> List<DoorEntry> {
 
   claim every entry in result { map_has(world, entry.x, entry.y, :door) }
 
-  var doors = List<DoorEntry>()
-  for index, room in world.rooms {
-    invariant doors.size == world.rooms[..index].sum(earlier => earlier.doors.size)
-    invariant every entry in doors { map_has(world, entry.x, entry.y, :door) }
-    invariant every r in 0..index {
-      every door in world.rooms[r].doors { lists_door(doors, world, r, door) }
-    }
-
-    for done, door in room.doors {
-      invariant doors.size == world.rooms[..index].sum(earlier => earlier.doors.size) + done
-      invariant every entry in doors { map_has(world, entry.x, entry.y, :door) }
-      invariant every r in 0..index {
-        every earlier in world.rooms[r].doors { lists_door(doors, world, r, earlier) }
-      }
-
-      invariant every d in 0..done { lists_door(doors, world, index, room.doors[d]) }
-
-      at = position(world, index, door.at)
-      doors.push(DoorEntry {
-        name: door.name,
-        room: room.name,
-        x: at.x,
-        y: at.y,
-        facing: door.facing.name,
-      })
-    }
-  }
-
-  doors
+  slots(world.rooms, room => room.doors.size).map(slot => {
+    room = world.rooms[slot.room]
+    door = room.doors[slot.index]
+    at = position(world, slot.room, door.at)
+    DoorEntry { name: door.name, room: room.name, x: at.x, y: at.y, facing: door.facing.name }
+  })
 }
