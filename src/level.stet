@@ -1,6 +1,7 @@
 // Gathers the rooms and the tile patterns from all of a level's files.
+import ./legends { Legend }
 import ./patterns { Pattern }
-import ./rooms { Legend, Room }
+import ./rooms { Room }
 import ./syntax { Refusal, Section, Source }
 import ./tileset { TileSet, are_tiles_distinct, do_glyphs_agree, is_spelled, read_pattern }
 
@@ -42,7 +43,9 @@ fn shared_legend(sections: [Section]) -> Legend {
 
   var legend = Legend.new()
   for section in sections {
-    if section.heading is :legend { legend.add_section(section) }
+    if section.heading is not :legend { continue }
+    legend.add_entries(section.entries)
+    legend.add_grounds(section.grounds)
   }
 
   legend

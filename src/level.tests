@@ -1,14 +1,4 @@
-import ./helpers { level_of, preview_of, refusal_of, tile, with_legend }
-
-test "a legend is shared by the rooms of every file, but a room's own entries aren't" {
-  first = File { name: "a", text: "room one\nfloor ,\n|#," }
-  legend = File { name: "b", text: "legend\nwall #\nroom two\n|#" }
-  expect read_level([first, legend]).rooms.map(room => room.name) == ["one", "two"]
-  expect read_level([first, legend, File { name: "c", text: "room three\n|," }]) fails Refusal {
-    message: "`,` isn't in the legend",
-    ..,
-  }
-}
+import ./helpers { refusal_of, tile, with_legend }
 
 test "a level needs rooms, each with its own name" {
   expect refusal_of("") == "the level has no rooms"
@@ -61,42 +51,4 @@ test "every file is parsed, and the shared legend is read, before any room is" {
 
 test "a pin at the top of a file doesn't go to the last room of the file before" {
   expect refusal_of("room r\nwall #\n|#", "at 3 2") == "b:1:1: a pin belongs under `room NAME`"
-}
-
-// The materials of each room's squares, with a dash for none.
-fn materials_of(text: Str) -> List<Text> {
-  level_of(text).rooms.map(room => {
-    room.squares.map((_, square) => "{square.material?.value else "-"}").join(" ")
-  })
-}
-
-test "a ground covers the floors and creatures that name no material, wherever they're listed" {
-  shared = "legend\nwall #\nfloor .\nfloor ~ water\ndoor A a\ncreature g g\ncreature e e water\n"
-  body = "floor ,\n|#.~ge,A\n"
-  rooms = "room p\n{body}room q\n{body}ground moss\nroom r\n{body}"
-  (bare, sand, moss) =
-    ("- - water - water - -", "- sand water sand water sand -", "- moss water moss water moss -")
-  expect materials_of("{shared}{rooms}") == [bare, moss, bare]
-  expect materials_of("{shared}{rooms}legend\nground sand") == [sand, moss, sand]
-}
-
-test "a room's ground overrides the shared one" {
-  text = "legend\nwall #\nfloor .\nfloor ~ water\ncreature g goblin\ndoor A d\nground sand\n"
-    + tile("wall", "??? ?#? ???")
-    + tile("sand : for sand", "??? ?.? ???")
-    + tile("moss m for moss", "??? ?.? ???")
-    + tile("moss_run M for moss", "??? s.? ???")
-    + tile("pool for water", "??? ?.? ???")
-    + "room beach\n|#####\n|#.g.A\n|#####\n"
-    + "room grove\nground moss\n|#######\n|Ag.~..#\n|#######\n"
-  expect preview_of(text) == "############\n#:g:AAgM~mM#\n############\n"
-}
-
-test "a room or the shared legend has one ground, which it may repeat" {
-  expect materials_of("legend\nground a\nground a\nroom r\nfloor .\nground b\nground b\n|.")
-    == ["b"]
-  expect refusal_of("room r\nground moss\nground sand")
-    == "a:3:1: the ground can't be sand, since it's moss at a:2:1"
-  expect refusal_of("legend\nground moss", "legend\nground sand")
-    == "b:2:1: the ground can't be sand, since it's moss at a:2:1"
 }

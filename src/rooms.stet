@@ -1,79 +1,8 @@
 // Reads a room's drawing with its legend.
 import ./grid { Area, Kind, Material, Neighbor, Neighbors, Point, Side }
-import ./syntax { Entry, Ground, Meaning, Pin, Role, Row, Section, Source }
-
-pub type Legend { entries: Map<Char, Entry>, ground: Ground? }
-
-pub fn Legend.new() -> Legend { Legend { entries: Map(), ground: none } }
-
-pub spec fn Legend.meaning(self, glyph: Char) -> Meaning? { @entries.get(glyph)?.meaning }
-
-// Whether it has all the entries and grounds of the `legend` sections, and no others.
-pub spec fn Legend.is_listed_in(self, sections: [Section]) -> Bool {
-  (every section in sections {
-    if section.heading is :legend {
-      (every entry in section.entries { @meaning(entry.glyph) == entry.meaning })
-        and every ground in section.grounds { @ground?.material == ground.material }
-    }
-  })
-    and (@ground is none or any section in sections {
-      section.heading is :legend and not section.grounds.is_empty()
-    })
-    and every glyph: Char {
-      @meaning(glyph) is none or any section in sections {
-        section.heading is :legend and listed_meaning(section.entries, glyph) is not none
-      }
-    }
-}
-
-// What the first of the entries for this character says.
-spec fn listed_meaning(entries: [Entry], glyph: Char) -> Meaning? {
-  entries[try entries.find_where(entry => entry.glyph == glyph)].meaning
-}
-
-pub fn Legend.add_section(edit self, section: Section) {
-  @add_all(section.entries)
-  @ground = only_ground(@ground, section.grounds)
-}
-
-// A legend may repeat its ground, but not change it.
-fn only_ground(earlier: Ground?, grounds: [Ground]) -> Ground? {
-  claim if succeeds {
-    result == (earlier else grounds.first())
-      and every ground in grounds { result?.material == ground.material }
-  }
-
-  first = try (earlier else grounds.first())
-  for ground in grounds {
-    if ground.material != first.material {
-      fail ground.source.refusal(
-        "the ground can't be {ground.material.value}, since it's {first.material.value} at {first.source.text()}"
-      )
-    }
-  }
-
-  first
-}
-
-fn Legend.add_all(edit self, entries: [Entry]) {
-  claim if succeeds {
-    every glyph: Char {
-      @meaning(glyph) == ((old self).meaning(glyph) else listed_meaning(entries, glyph))
-    }
-  }
-
-  // No entry is overruled by another.
-  claim if succeeds {
-    every entry in entries { @meaning(entry.glyph) == entry.meaning }
-  }
-
-  for entry in entries {
-    earlier = @entries.get_or_insert(entry.glyph, entry)
-    if earlier.meaning != entry.meaning {
-      fail entry.source.refusal("`{entry.glyph}` has another meaning at {earlier.source.text()}")
-    }
-  }
-}
+import ./legends { Legend, listed_meaning }
+import ./repeats { only_pin }
+import ./syntax { Meaning, Pin, Role, Row, Section, Source }
 
 pub data Square { kind: Kind, material: Material, glyph: Char, has_creature: Bool = false }
 pub data Creature { name: Text, at: Point }
@@ -161,19 +90,28 @@ spec fn glyph_at(rows: [Row], at: Point) -> Char {
 }
 
 // The room's own entries take the place of the shared ones for the same characters.
-spec fn meaning_at(rows: [Row], own: [Entry], shared: Legend, at: Point) -> Meaning? {
-  glyph = glyph_at(rows, at)
-  if glyph == ' ' { none } else { listed_meaning(own, glyph) else shared.meaning(glyph) }
+spec fn meaning_at(section: Section, shared: Legend, at: Point) -> Meaning? {
+  glyph = glyph_at(section.rows, at)
+  if glyph == ' ' {
+    none
+  } else {
+    listed_meaning(section.entries, glyph) else shared.meaning(glyph)
+  }
+}
+
+// So does its own ground.
+spec fn ground_in(section: Section, shared: Legend) -> Material {
+  section.grounds.first()?.material else shared.ground?.material
 }
 
 // Whether a room has the squares, creatures, doors and pin that its section gives it, and no
 // others.
 pub spec fn Room.is_drawn_by(self, section: Section, shared: Legend) -> Bool {
   opaque
-  ground = section.grounds.first()?.material else shared.ground?.material
+  ground = ground_in(section, shared)
   (every at: Point {
     glyph = glyph_at(section.rows, at)
-    if meaning_at(section.rows, section.entries, shared, at) is some(Meaning { role, material }) {
+    if meaning_at(section, shared, at) is some(Meaning { role, material }) {
       match role {
         :wall => @squares.get(at) == Square { kind: :wall, material, glyph }
         :floor => @squares.get(at) == Square { kind: :floor, material: material else ground, glyph }
@@ -187,11 +125,10 @@ pub spec fn Room.is_drawn_by(self, section: Section, shared: Legend) -> Bool {
     }
   })
     and (every creature in @creatures {
-      meaning_at(section.rows, section.entries, shared, creature.at)?.role
-        == :creature(creature.name)
+      meaning_at(section, shared, creature.at)?.role == :creature(creature.name)
     })
     and (every door in @doors {
-      meaning_at(section.rows, section.entries, shared, door.at)?.role == :door(door.name)
+      meaning_at(section, shared, door.at)?.role == :door(door.name)
     })
     and @pin == section.pins.first()
     and (every pin in section.pins { @pin?.at == pin.at })
@@ -200,32 +137,17 @@ pub spec fn Room.is_drawn_by(self, section: Section, shared: Legend) -> Bool {
 pub fn read_room(name: Str, section: Section, shared: Legend) -> Room {
   claim if succeeds { result.name == name and result.is_drawn_by(section, shared) }
 
-  ground = only_ground(none, section.grounds)?.material else shared.ground?.material
+  // This order settles which of several faults is reported.
+  var own = Legend.new()
+  own.add_grounds(section.grounds)
   pin = only_pin(section.pins)
-  Drawing { squares, creatures, doorways } =
-    take read_drawing(section.rows, section.entries, shared, ground)
+  own.add_entries(section.entries)
+  Drawing { squares, creatures, doorways } = take read_drawing(section, own, shared)
   if squares.is_empty() { fail section.source.refusal("room {name} has no drawing") }
   area = Area.around(squares.keys())
   row_sources = section.rows.map(row => row.source)
   doors = doorways.map(doorway => read_door(squares, doorway))
   Room { name, source: section.source, squares, area, pin, creatures, doors, row_sources }
-}
-
-// A room may repeat its pin, but not change it.
-fn only_pin(pins: [Pin]) -> Pin? {
-  claim succeeds == every pin in pins { pin.at == pins[0].at }
-  claim if succeeds { result == pins.first() }
-
-  first = try pins.first()
-  for pin in pins {
-    if pin.at != first.at {
-      fail pin.source.refusal(
-        "the room can't be pinned at {pin.at.text()}, since it's pinned at {first.at.text()} by {first.source.text()}"
-      )
-    }
-  }
-
-  first
 }
 
 // A door, before we know which way it faces.
@@ -253,55 +175,48 @@ spec fn Drawing.is_consistent(self) -> Bool {
     })
 }
 
-// Whether the drawing has just what the rows draw before the square at `end`.
-spec fn Drawing.follows(
-  self,
-  rows: [Row],
-  own: [Entry],
-  shared: Legend,
-  ground: Material,
-  end: Point,
-) -> Bool {
+// Whether the drawing has just what the section draws before the square at `end`.
+spec fn Drawing.follows(self, section: Section, shared: Legend, end: Point) -> Bool {
   (every at: Point {
-    glyph = glyph_at(rows, at)
+    glyph = glyph_at(section.rows, at)
     if glyph == ' ' or not is_before(at, end) {
       not @squares.has(at)
     } else {
-      meaning_at(rows, own, shared, at) is some(meaning)
-        and @squares.get(at) == square_of(meaning, glyph, ground)
+      meaning_at(section, shared, at) is some(meaning)
+        and @squares.get(at) == square_of(meaning, glyph, ground_in(section, shared))
         and if meaning.role is :creature(name) { @creatures.has(Creature { name, at }) }
     }
   })
     and (every creature in @creatures {
-      meaning_at(rows, own, shared, creature.at)?.role == :creature(creature.name)
+      meaning_at(section, shared, creature.at)?.role == :creature(creature.name)
     })
     and (every doorway in @doorways {
-      meaning_at(rows, own, shared, doorway.at)?.role == :door(doorway.name)
+      meaning_at(section, shared, doorway.at)?.role == :door(doorway.name)
     })
 }
 
-fn read_drawing(rows: [Row], entries: [Entry], shared: Legend, ground: Material) -> Drawing {
+fn read_drawing(section: Section, own: Legend, shared: Legend) -> Drawing {
+  proved require own.is_given_by(section)
   claim if succeeds { result.is_consistent() }
   claim if succeeds {
-    result.follows(rows, entries, shared, ground, Point { x: 0, y: rows.size })
+    result.follows(section, shared, Point { x: 0, y: section.rows.size })
   }
 
-  var own = Legend.new(), drawing = Drawing {}
-  own.add_all(entries)
-  for y, row in rows {
+  ground = own.ground_over(shared)
+  var drawing = Drawing {}
+  for y, row in section.rows {
     invariant drawing.is_consistent()
     invariant every at, _ in drawing.squares { at.y < y }
-    invariant drawing.follows(rows, entries, shared, ground, Point { x: 0, y })
+    invariant drawing.follows(section, shared, Point { x: 0, y })
 
     for x, glyph in row.glyphs {
       invariant drawing.is_consistent()
       invariant every at, _ in drawing.squares { is_before(at, Point { x, y }) }
-      invariant drawing.follows(rows, entries, shared, ground, Point { x, y })
+      invariant drawing.follows(section, shared, Point { x, y })
 
       if glyph == ' ' { continue }
       at = Point { x, y }
-      entry = own.entries.get(glyph)
-        else shared.entries.get(glyph)
+      entry = own.entry_over(shared, glyph)
         else fail row.source.moved_right(x).refusal("{syntax.describe(glyph)} isn't in the legend")
 
       drawing.squares[at] = square_of(entry.meaning, glyph, ground)

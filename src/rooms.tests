@@ -1,7 +1,7 @@
 import ./helpers { caught_refusal, level_of, with_legend }
 
 // Reads a room whose heading is on line 1 of the file "a".
-fn room_of(body: Str) -> Room { level_of(with_legend("room r\n{body}")).rooms[0] }
+pub fn room_of(body: Str) -> Room { level_of(with_legend("room r\n{body}")).rooms[0] }
 
 fn neighbors_of(body: Str, x: Int, y: Int) -> Neighbors {
   room = room_of(body)
@@ -47,25 +47,6 @@ test "a neighbor is the same only if both its kind and its material are" {
     :other(:floor),
     :other(:empty),
   ]
-}
-
-test "a room's own legend comes first" {
-  expect room_of("creature g ghost\n|g").creatures[0].name == "ghost"
-}
-
-test "a room's own entry covers every use of its character" {
-  room = room_of("creature g ghost\ndoor A attic\n|g#g\n|A#A\n| g")
-  expect room.creatures.map(creature => creature.name) == ["ghost", "ghost", "ghost"]
-  expect room.doors.map(door => door.name) == ["attic", "attic"]
-}
-
-test "a character has one meaning in a legend" {
-  expect caught_refusal(() => room_of("wall x\nwall x\n|x")) == "accepted"
-  expect caught_refusal(() => room_of("wall x\nfloor x\n|x"))
-    == "a:3:1: `x` has another meaning at a:2:1"
-  expect caught_refusal(() => room_of("wall x brick\nwall x brick\n|x")) == "accepted"
-  expect caught_refusal(() => room_of("wall x brick\nwall x {each("", "stone", "Brick")}\n|x"))
-    == "a:3:1: `x` has another meaning at a:2:1"
 }
 
 test "a room has one pin, which it may repeat" {
