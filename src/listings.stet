@@ -48,26 +48,14 @@ pub fn room_entry(world: World, index: Size) -> RoomEntry {
   RoomEntry { name: room.name, x: at.x, y: at.y, width: area.width(), height: area.height() }
 }
 
-// Where a door or a creature is kept: which room has it, and where in that room's list.
-data Slot { room: Size, index: Size }
-
-// The slots of all the rooms in order, if each has `count` of them.
-fn slots(rooms: [Room], count: fn(Room) -> Size) -> List<Slot> {
-  claim result.size == rooms.sum(room => count(room))
-  claim every slot in result {
-    slot.room < rooms.size and slot.index < count(rooms[slot.room])
+// Makes `count` entries for each room in turn. `entry` gets the room's position and the item's.
+fn list_by_room<T>(rooms: [Room], count: fn(Room) -> Size, entry: fn(Size, Size) -> T) -> List<T> {
+  var entries = List<T>()
+  for r, room in rooms {
+    for i in 0..count(room) { entries.push(entry(r, i)) }
   }
 
-  claim every room in 0..rooms.size {
-    every index in 0..count(rooms[room]) { result.has(Slot { room, index }) }
-  }
-
-  var all = List<Slot>()
-  for room in 0..rooms.size {
-    for index in 0..count(rooms[room]) { all.push(Slot { room, index }) }
-  }
-
-  all
+  entries
 }
 
 spec fn lists_creature(
@@ -92,12 +80,16 @@ pub fn creature_entries(world: World) -> List<CreatureEntry> {
   // No creature is off the map or inside a wall.
   claim every entry in result { map_has(world, entry.x, entry.y, :floor) }
 
-  slots(world.rooms, room => room.creatures.size).map(slot => {
-    room = world.rooms[slot.room]
-    creature = room.creatures[slot.index]
-    at = position(world, slot.room, creature.at)
-    CreatureEntry { name: creature.name, room: room.name, x: at.x, y: at.y }
-  })
+  list_by_room(world.rooms, room => room.creatures.size, (r, i) => creature_entry(world, r, i))
+}
+
+fn creature_entry(world: World, r: Size, i: Size) -> CreatureEntry {
+  claim map_has(world, result.x, result.y, :floor)
+
+  room = world.rooms[r]
+  creature = room.creatures[i]
+  at = position(world, r, creature.at)
+  CreatureEntry { name: creature.name, room: room.name, x: at.x, y: at.y }
 }
 
 spec fn lists_door(entries: [DoorEntry], world: World, room: Int, door: Door) -> Bool {
@@ -117,10 +109,14 @@ pub fn door_entries(world: World) -> List<DoorEntry> {
 
   claim every entry in result { map_has(world, entry.x, entry.y, :door) }
 
-  slots(world.rooms, room => room.doors.size).map(slot => {
-    room = world.rooms[slot.room]
-    door = room.doors[slot.index]
-    at = position(world, slot.room, door.at)
-    DoorEntry { name: door.name, room: room.name, x: at.x, y: at.y, facing: door.facing.name }
-  })
+  list_by_room(world.rooms, room => room.doors.size, (r, i) => door_entry(world, r, i))
+}
+
+fn door_entry(world: World, r: Size, i: Size) -> DoorEntry {
+  claim map_has(world, result.x, result.y, :door)
+
+  room = world.rooms[r]
+  door = room.doors[i]
+  at = position(world, r, door.at)
+  DoorEntry { name: door.name, room: room.name, x: at.x, y: at.y, facing: door.facing.name }
 }
