@@ -61,8 +61,9 @@ pub fn Legend.add_entries(edit self, entries: [Entry]) {
 
 pub fn Legend.add_grounds(edit self, grounds: [Ground]) { @ground = only_ground(@ground, grounds) }
 
-// A room's own entry for a character, or else the shared one.
-pub fn Legend.entry_over(self, shared: Legend, glyph: Char) -> read Entry? {
+// A room's own entry for a character, or else the shared one. It's inline since it runs for every
+// square.
+pub inline fn Legend.entry_over(self, shared: Legend, glyph: Char) -> read Entry? {
   @entries.get(glyph) else shared.entries.get(glyph)
 }
 
