@@ -1,47 +1,17 @@
 # levelmap
 
-Compiles game rooms that are drawn in characters into tile data. It picks each square's tile from your
-patterns, joins the rooms at doors with the same name, and writes a world map, a creature list and a
-text preview.
+levelmap is a command for a game team that draws its rooms in characters. It picks each square's tile
+from patterns that you supply, and joins the rooms at the doors that have the same name. It then writes a
+world map, a creature list and a text preview.
 
-    stet build                                                         # writes tmp/main
-    tmp/main examples/tiles.level examples/keep.level                  # prints the preview
-    tmp/main examples/tiles.level examples/keep.level --out tmp/keep   # writes all three files
-
-```
-       ┌─────────────┐┌────┬────┐
-       │.............││....│....│
-┌─────┐│..o...o...o..BB....│..r.│
-│.@...AA......g......││.........│
-└─────┘│..o...o...o..│└────┐....│
-       │.............│     │....│
-       └──E──────────┘     │....│
-       ┌──E──────┐         └─C──┘
-       │.........│        ┌──C──┐
-       │..g......└───┐┌───┘.....│
-       │....K........DD.......r.│
-       │..g......┌───┘└───┐.r...│
-       │.........│        └─────┘
-       └─────────┘
-```
-
-It exits with 1 if the level is refused, and says where and why. It exits with 2 for a wrong command
-line or a file that can't be read, and with 3 if the output can't be written. A closed pipe, as with
-`| head`, ends it quietly with 141. An output file can't be a symbolic link, so to write into the game's
-own folder, give that folder to `--out`, or make the output folder a link to it.
-
-A level's file can't be read if it's a link inside the output folder that leads out of it, as with a link
-to a shared tiles.level and `--out .`. Name the real file, or use another output folder.
-
-## Writing a level
-A level is one or more UTF-8 files of `legend`, `tile` and `room` sections, in any order. Each row of
-a drawing begins with `|`. Indentation is free, and a line that begins with `//` is a comment. A file
-with rooms is refused if it's given twice, but one without them may be.
+## A first level
+This is examples/first.level. It has a legend, two wall tiles, and two rooms that share the door `A`.
 
 ```
 legend
   wall #
   floor .
+  creature g goblin
   door A cellar
 
 tile wall
@@ -49,13 +19,12 @@ tile wall
   |?#?
   |???
 
-tile top_left ┌
-  |?-?
-  |-#=
-  |?=?
+tile across ─
+  |???
+  |=#=
+  |???
 
 room hall
-  creature g goblin
   |#####
   |#.g.A
   |#####
@@ -66,11 +35,38 @@ room store
   |####
 ```
 
+From the project's folder, build the program and give it the level:
+
+    stet build
+    tmp/main examples/first.level
+
+It prints the preview. The doors have been lined up, and each wall that has a wall or a door on its left
+and its right has become `across`.
+
+```
+#───##──#
+#.g.AA..#
+#───##──#
+```
+
+To save world.json, creatures.json and preview.txt for the game, name a folder for them:
+
+    tmp/main examples/first.level --out tmp/first
+
+There are two larger examples. `tmp/main examples/tiles.level examples/keep.level` has a full set of wall
+tiles and a loop of rooms, and `tmp/main examples/baths.level` has a pool and walls of two materials.
+
+## Writing a level
+A level is one or more UTF-8 files of `legend`, `tile` and `room` sections, in any order. Each row of
+a drawing begins with `|`. Indentation is free, and a line that begins with `//` is a comment. A file
+with rooms is refused if it's given twice, but one without them may be.
+
 **Legends.** A `legend` section covers every room in every file. Entries under a `room` cover just that
 room, and override the shared ones. A space is empty, and a creature stands on floor.
 
 **Doors.** Each name is used by exactly two doors, in different rooms. A door has floor behind it and
 nothing in front, which is the way it faces. For a wide doorway, draw several pairs side by side.
+Doors have to join every room to the rest, and a loop of rooms that can't close is refused.
 
 **Tiles.** `tile NAME CHARACTER` is followed by a 3 by 3 pattern. Its middle is `#`, `.` or `+`, and
 says whether it's for walls, floors or doors. Of the patterns that match a square, the one with the most
@@ -129,21 +125,6 @@ tile shore ≈ for water
 - Rooms may share a wall only if they all give it the same material, or all give it none.
 - Paired doors may differ in material.
 
-`tmp/main examples/baths.level` has a pool, walls of stone and of brick, and doors that face each way:
-
-```
-████████████
-█..........█▒▒▒▒▒▒▒
-█..≈≈≈≈≈≈..█▒,,,,,▒
-█..~~e~~~..><,,@,,▒
-█...~~~~...█▒,,,,,▒
-█..........█▒▒▒▒▒▒▒
-███v████████
- ▒▒^▒▒▒▒
- ▒.....▒
- ▒▒▒▒▒▒▒
-```
-
 ## Pins
 Adding a room to the west or the north moves all the others on the map. To keep a room's coordinates
 as they are, pin it with a line `at X Y` among its entries:
@@ -168,8 +149,7 @@ follow by their doors, and no square's tile changes.
 - The map still begins at (0, 0). Any space to the west and the north is empty: tile 0 in the map, and
   leading spaces and blank lines in the preview.
 - **Leave space to grow.** If a pin would put any square west or north of (0, 0), the level is refused,
-  and the message says which room reaches farthest, and by how much. But empty squares are written too,
-  so `at 9999 9999` makes a world.json of 200 MB.
+  and the message says which room reaches farthest, and by how much.
 
 ## What it writes
 (0, 0) is the map's top left corner, x grows to the east and y to the south. The map ends with the last
@@ -184,77 +164,48 @@ column and the last row that have a square. With no pin, it begins with the firs
 - **preview.txt** has one character for each square, as far as the last one in each row.
 
 The map lists empty squares too, so its size, and the time to save it, grow with its width times its
-height. An L of 1,001 rooms, each 7 by 5, makes a world.json of 18 MB, and one of 10,001 makes 1.8 GB. The
-preview's time follows only what's drawn and what's printed, which includes the spaces before a square.
+height. The pin `at 9999 9999` makes a world.json of 200 MB, and an L of 10,001 small rooms makes one of
+1.8 GB. The preview's time follows only what's drawn and what's printed, including leading spaces. 10,000
+rooms that are close together take under a second, and about 220 bytes of memory for each drawn square.
 
-## What's proved, and what's tested
-The proofs begin once each line of the files has been parsed, and end with the tiles and lists that are
-ready to be written. Parsing the lines and writing the three files are only tested.
+## When a run fails
+It exits with 1 if the level is refused, and says where and why. It exits with 2 for a wrong command
+line or a file that can't be read, and with 3 if the output can't be written. A closed pipe, as with
+`| head`, ends it quietly with 141.
 
-Proved:
-- **Reading.** No room or pattern is lost, added or put out of order. Each room has just the squares,
-  creatures and doors that its drawing and the legends give it, and its own entries override the shared
-  ones. Each square has its entry's material. A floor whose entry names none has the room's ground, or
-  else the shared one. All of a tile's patterns have one kind and material, and no two of them give
-  different characters.
-- **Doors.** In its own room, each door has floor behind it and nothing in front. It has one partner, in
-  another room, and they end up side by side, facing each other.
-- **Squares.** The world has every square that was drawn, and no others. Rooms overlap only at walls of
-  the same material.
-- **Tiles.** A square's neighbors come from the room or rooms that draw it. Of the patterns for its kind
-  and material, it gets the matching one with the most points, and the earliest in a tie. It keeps a
-  plain tile only if it's a floor or a door with no material that nothing matches.
-- **Special cases.** A pattern for a special case is never hidden by a more general one, even with `s`
-  and `x`. A special case allows no more than the other pattern at any neighbor, and less at one or more.
-- **Loops.** A loop is only blamed if its doors are the level's own, and can't all be lined up wherever
-  the rooms go. The distance that's found is how far the last door misses by. At most 100 broken loops
-  are searched for.
-- **Pins.** A pinned room's `x` and `y` are exactly its two numbers, and no square is off the map. A room
-  with two different pins is refused.
-- **No wrong refusals.** Once its rooms and patterns have been read, a level is refused only if:
-  - a door doesn't have exactly one partner, in another room and facing the opposite way
-  - a room stands apart, or the doors can't all be lined up
-  - rooms would share more than walls of one material
-  - a square that needs a pattern has none that matches
-  - two pins disagree with the doors, or a pin would put a square off the map
-- **What's ready to be written.** Each square has the number and the preview character that its tile
-  calls for. At that number, `kinds` and `materials` have the kind and the material that were drawn there.
-  Each creature and door is listed once, where it was drawn, on a floor or a door of the map. Each room's
-  rectangle fits tightly around its squares. So does the map, except to the west and the north if
-  there's a pin. The end that's found for each row of the preview is just after its last square.
-- **Saving.** No file is written unless the level has compiled. The step that saves is given that level's
-  world and the `--out` folder. It puts no file in place until the text of all three has been made, at
-  any size. That the text has reached the disk by then, and what it says, are only tested.
+There are two limits on symbolic links:
+- An output file can't be a link. To write into the game's own folder, give that folder to `--out`, or
+  make the output folder a link to it.
+- A level's file can't be read if it's a link inside the output folder that leads out of it, as with a
+  link to a shared tiles.level and `--out .`. Name the real file, or use another output folder.
 
-Checked on every call, and not proved: that a refused loop's doors lead from room to room and back to
-the start. A library finds that path, and the program would stop with a panic if it didn't join up.
+## What's proved, and what's only tested
+`stet prove` checks the proofs, and `stet test --scripts` runs the tests. The proofs begin once each line
+has been parsed, and end with the tiles and lists that are ready to be written. For any run that ends
+without a panic, they show the following.
 
-The proofs are about runs that end without a panic. That no level causes one is only tested, on damaged
-and random levels.
+- The rooms and the patterns are just those that were written, in their order. Each room has the squares,
+  materials, creatures and doors that its drawing and the legends give it. A tile's patterns agree on its
+  kind, its material and its character.
+- Each door ends up beside its one partner, facing it. The world has every square that was drawn and no
+  others, and rooms overlap only at walls of the same material.
+- Of the patterns for its kind and material, each square gets the matching one with the most points, or
+  the earliest in a tie, so a special case is never hidden by a more general pattern. It keeps a plain
+  tile only if nothing matches.
+- A pinned room is listed at exactly its two numbers, and no square is off the map.
+- Once a level has been read, it's refused only if its doors, overlaps, tiles or pins break the rules
+  on this page. A loop is blamed only if its doors can't all be lined up.
+- Each square's tile number stands for the kind and the material that were drawn there. Each creature and
+  door is listed once, where it was drawn.
+- No file is written unless the level has compiled, and none is replaced until the text of all three has
+  been made.
 
-Only tested:
-- Parsing: each line's names, characters and numbers (a pin's too), which heading it's under, and that
-  the sections keep the order of the files on the command line.
-- That two grounds in one room are refused, and so is a file with rooms that's given twice.
-- That a level is refused while it's being read only for a real fault.
-- The exit codes, and the words and places in every message, including the one for an output that's a link.
-- What each pattern symbol allows, how a pattern's points are counted, and that a floor or a door with no
-  material needs no pattern. The proofs take those from the program itself.
-- That a refused loop has no door that it could do without, and that a short one is found around one
-  misplaced door in a grid. It isn't always the shortest.
-- Writing: that all three files are saved, with each square in its own row and column, the empty space
-  that a pin leaves, and every room, door and creature.
-- The order of the tiles' numbers.
-- That a link, a folder, a full disk or Ctrl-C leaves all the old files if it comes before the new ones
-  are written, even when those are large.
-- That a level's own files aren't overwritten, that an interrupted save leaves each file whole, and that
-  two runs at once don't mix their files.
-- Size. 10,000 rooms (1.4 million squares) take under a second if they're close together, and so does
-  the preview of an L of 10,001 whose arms run east and south. Memory is about 220 bytes a drawn square.
-  Patterns for other kinds and materials don't slow a square down. Pinned at (9999, 9999), one room takes
-  about 3 seconds to save and 10,000 take about 11, in no more memory.
+That a refused loop's doors lead from room to room and back to the start is checked on every call, and
+isn't proved.
 
-All three files, or the reason for a refusal, are compared with a plain model on 8,000 random levels,
-and on the same again with materials, grounds and patterns for floors and doors. Both sets are run again
-with pins, some of which can't be kept. They have ragged rooms with margins, rooms with their own
-legends, spoiled doors and missing patterns, and are spread over several files.
+The rest is only tested. That includes parsing, the refusals that come up as a level is read, the messages,
+the exit codes, speed, and that no level causes a panic. So is what each pattern symbol allows and scores,
+and which squares can do without a pattern, since the proofs take those from the program. So are the text
+of the three files, and that a save spares the level's own files and copes with a full disk, an
+interruption or a second run. The tests also compare the three files, or the reason for a refusal, with a
+plain model in src/model, on 32,000 random levels.

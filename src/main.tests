@@ -98,6 +98,19 @@ test "input that can't be read, or a wrong command line, exits with 2" with scen
   })
 }
 
+const readme: [u8] = embed "../README.md"
+const example_first: [u8] = embed "../examples/first.level"
+
+test "the README's first level prints the preview that it shows" with scenarios {
+  with_tool(() => {
+    write_file("first", example_first)
+    run = run_command("first")
+    expect run.exit_code == 0
+    expect readme.contains("```\n{example_first.utf8_lossy()}```")
+    expect readme.contains("```\n{run.stdout}```")
+  })
+}
+
 pub const example_tiles: [u8] = embed "../examples/tiles.level"
 pub const example_keep: [u8] = embed "../examples/keep.level"
 const example_preview: [u8] = embed "../examples/keep.preview"
